@@ -1,0 +1,31 @@
+// A parcel's size, and what a scan can say about it.
+
+pub type Millimeters = Size
+
+pub data Dimensions { length: Millimeters, width: Millimeters, height: Millimeters }
+
+pub fn Dimensions.total(self) -> Int { @length + @width + @height }
+pub fn Dimensions.longest(self) -> Int { max(@length, max(@width, @height)) }
+pub fn Dimensions.shortest(self) -> Int { min(@length, min(@width, @height)) }
+pub fn Dimensions.middle(self) -> Int { @total() - @longest() - @shortest() }
+
+// The true value is from `low` to `high`. There's no `high` if the beams can't rule out any value.
+pub data Bounds { low: Millimeters, high: Millimeters? }
+
+pub fn Bounds.has(self, value: Int) -> Bool {
+  @low <= value and (@high is not some(high) or value <= high)
+}
+
+pub data Measurement { length: Bounds, width: Bounds, height: Bounds }
+
+pub fn Measurement.allows(self, size: Dimensions) -> Bool {
+  @length.has(size.length) and @width.has(size.width) and @height.has(size.height)
+}
+
+pub fn Measurement.smallest(self) -> Dimensions {
+  Dimensions { length: @length.low, width: @width.low, height: @height.low }
+}
+
+pub fn Measurement.largest(self) -> Dimensions? {
+  Dimensions { length: try @length.high, width: try @width.high, height: try @height.high }
+}
