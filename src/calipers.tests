@@ -41,3 +41,45 @@ test "the calipers find the plain version's area" (pairs: [(Coordinate, Coordina
   if points.is_empty() { return }
   expect (smallest_rectangle(hull_of(points)).area() - plain_smallest(points).area()).abs() < 1e-6
 }
+
+fn Interval.has(self, value: F64) -> Bool { @low <= value <= @high }
+
+test "bounds around a crooked box are close to its sides" {
+  inner = hull_of([(0, 0), (400, 300), (280, 460), (-120, 160)])
+  outer = hull_of([(-1, -7), (407, 299), (281, 467), (-127, 161)])  // 5 more on every side
+  sides = bound_sides(inner, outer)
+  expect 499.0 < sides.length.low <= 500.0 and 510.0 <= sides.length.high < 514.0
+  expect 199.0 < sides.width.low <= 200.0 and 210.0 <= sides.width.high < 214.0
+}
+
+test "a right triangle has two smallest rectangles, and the bounds cover both" {
+  triangle = hull_of([(0, 0), (400, 0), (0, 300)])
+  sides = bound_sides(triangle, triangle)
+  expect sides.length.has(400.0) and sides.width.has(300.0)
+  expect sides.length.has(500.0) and sides.width.has(240.0)
+}
+
+test "with no outer hull there's no upper bound" {
+  sides = bound_sides(hull_of([(0, 0), (500, 0), (500, 200), (0, 200)]), none)
+  expect sides.length.high == F64.infinity() and sides.width.high == F64.infinity()
+  expect 199.0 < sides.width.low <= 200.0
+}
+
+test "any shape between two hulls is within the bounds" (
+  first: (Coordinate, Coordinate),
+  inner: [(Coordinate, Coordinate)],
+  middle: [(Coordinate, Coordinate)],
+  outer: [(Coordinate, Coordinate)],
+) {
+  var points: List<(Int, Int)> = [(first.0, first.1)]
+  for (x, y) in inner { points.push((x, y)) }
+  inner_hull = hull_of(points)
+  for (x, y) in middle.first_items(2) { points.push((x, y)) }
+  truth = plain_smallest(points)
+  for (x, y) in outer.first_items(2) { points.push((x, y)) }
+  outer_hull = hull_of(points)
+  if outer_hull.corners.size < 3 { return }
+
+  sides = bound_sides(inner_hull, outer_hull)
+  expect sides.length.has(truth.length()) and sides.width.has(truth.width())
+}
