@@ -1,0 +1,52 @@
+import ./pulse { Odometer, Reading }
+import ./scene { Parcel, Part }
+
+// A box that covers 10 to 110 mm of the belt, top beams 172 to 211, and side beams 0 to 14.
+fn one_box(events: [Event] = []) -> Simulator {
+  box = Part { length: 100.0, width: 80.0, height: 30.0 }
+  Simulator(Scene { parcels: [Parcel { parts: [box], front: 10.0 }], events })
+}
+
+// Runs the belt to a place, and reads some beams there.
+fn read_at(mm: Int, frame: Frame, beams: [Int]) -> List<Reading> {
+  var odometer = Odometer(first_count)
+  while odometer.ticks < mm * ticks_per_mm { _ = pulse.fire(:top, 0, edit odometer) }
+  beams.map(beam => pulse.fire(frame, beam, edit odometer))
+}
+
+test "a box shades the top frame, and then the side frame" with Rig = one_box() {
+  expect read_at(9, :top, [190]) == [:clear]
+  expect read_at(11, :top, [171, 172, 211, 212]) == [:clear, :dark, :dark, :clear]
+  expect read_at(69, :side, [0]) == [:clear]
+  expect read_at(71, :side, [0, 14, 15]) == [:dark, :dark, :clear]
+  expect read_at(111, :top, [190]) == [:clear]
+  expect Rig.expects_parcels()
+  expect read_at(211, :side, [0]) == [:clear]
+  expect not Rig.expects_parcels()
+}
+
+test "beams can be dead, dim or dazzled"
+    with Rig = one_box([
+      Event { at: 0.0, action: :beams(:top, 1, 1, :dead) },
+      Event { at: 0.0, action: :beams(:top, 2, 2, :dim) },
+      Event { at: 0.0, action: :beams(:top, 3, 3, :dazzled) },
+      Event { at: 5.0, action: :beams(:top, 3, 3, :shaded) },
+    ]) {
+  expect read_at(1, :top, [1, 2, 3, 4]) == [:dark, :unsure, :unsure, :clear]
+  expect read_at(6, :top, [3]) == [:clear]
+}
+
+test "the encoder stands still during a stop"
+    with Rig = one_box([Event { at: 0.0, action: :stop(30ms) }]) {
+  for _ in 0..10_000 { _ = Rig.sample(:top, 0, false) }
+  expect Rig.encoder() == first_count
+  for _ in 0..10_000 { _ = Rig.sample(:top, 0, false) }
+  expect Rig.encoder() == first_count + 24
+}
+
+test "a turned parcel starts at its front corner" {
+  parcel = Parcel { parts: [Part { length: 400.0, width: 300.0, height: 9.0 }], front: 50.0 }
+  expect parcel.back() == 450.0
+  expect (Parcel { ..parcel, turn: 90.0 }.back() - 350.0).abs() < 1e-9
+  expect (Parcel { ..parcel, turn: -36.8699 }.back() - 550.0).abs() < 1e-3
+}
