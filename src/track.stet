@@ -1,0 +1,90 @@
+// What one beam's readings show about the line that it traces along the belt.
+//
+// A dead beam reads just as a blocked one does, so darkness alone shows nothing. It only counts as
+// a shadow once the beam has been seen to work both before and after it.
+import ./pulse { Reading }
+import ./rig { ticks_per_mm }
+
+// A part of a parcel could slip through a longer gap between readings.
+pub const longest_gap = 20 * ticks_per_mm
+
+// A beam that's dark for longer is taken for dead.
+pub const longest_shadow = 3000 * ticks_per_mm
+
+// Ticks of the belt, with both ends included.
+pub data Span { first: Int, last: Int }
+
+pub fn Span.overlaps(self, other: Span) -> Bool { @first <= other.last and other.first <= @last }
+
+pub fn Span.joined(self, other: Span) -> Span {
+  Span { first: min(@first, other.first), last: max(@last, other.last) }
+}
+
+// `span` runs from one clear reading to the next, and `shadow` from the first dark one to the last.
+pub data Stretch { span: Span, shadow: Span? }
+
+// A beam that's out has lost track of the belt, and shows nothing until it reads clear again.
+pub type State = clear | dark(Span) | out
+
+// The belt before power-on counts as a gap that's too long.
+pub type Track { pub readonly state: State = :out, pub readonly cleared_at: Int = -longest_gap - 1 }
+
+pub fn Track.new() -> Track { Track {} }
+
+fn Track.has_lapsed(self, tick: Int) -> Bool {
+  match @state {
+    :clear => tick - @cleared_at > longest_gap
+    :dark(run) => tick - run.last > longest_gap or tick - run.first > longest_shadow
+    :out => false
+  }
+}
+
+// Returns the stretch that this reading ends, if it ends one.
+pub fn Track.record(edit self, reading: Reading, tick: Int) -> Stretch? {
+  // A dead beam never reads clear, so it never reports a shadow and never clears any belt.
+  claim if reading != :clear { result is none and @cleared_at == old @cleared_at }
+  claim if reading == :clear { @state == :clear and @cleared_at == tick }
+
+  // Darkness is only counted if the beam was working just before it.
+  claim if @state is :dark(run) {
+    (old @state is :dark(earlier) and run.first == earlier.first)
+      or (old @state == :clear and run.first == tick and tick - old @cleared_at <= longest_gap)
+  }
+
+  // Every tick since the last clear reading is accounted for, and no shadow is made up.
+  claim if reading == :clear and tick != old @cleared_at { result is not none }
+  claim if result is some(stretch) {
+    stretch.span == Span { first: old @cleared_at, last: tick }
+      and (if stretch.shadow is some(run) { old @state == :dark(run) })
+  }
+
+  if @has_lapsed(tick) { @state = :out }
+  match reading {
+    :unsure => none
+    :dark => {
+      @state = match @state {
+        :clear => :dark(Span { first: tick, last: tick })
+        :dark(run) => :dark(Span { first: run.first, last: tick })
+        :out => :out
+      }
+
+      none
+    }
+    :clear => {
+      span = Span { first: @cleared_at, last: tick }
+      shadow: Span? = if @state is :dark(run) { run } else { none }
+      (@state, @cleared_at) = (:clear, tick)
+      if span.first == tick and shadow is none { none } else { Stretch { span, shadow } }
+    }
+  }
+}
+
+// While the belt stands still, a beam repeats its reading at the same tick. That adds nothing.
+pub fn repeating_adds_nothing(track: Track, reading: Reading, tick: Int) -> Bool {
+  claim result
+
+  var once = copy track
+  _ = once.record(reading, tick)
+  var twice = copy once
+  twice.record(reading, tick) is none and twice == once
+}
