@@ -1,0 +1,79 @@
+// What one frame has seen of the belt, for as long as a parcel's measurement may need it.
+import ./beams { Beams }
+import ./rig { Beam, beam_count, ticks_per_mm }
+import ./track { Span, Stretch, longest_gap }
+
+// Shadows that are closer together than this belong to one parcel.
+pub const parcel_spacing = 60 * ticks_per_mm
+
+// Gaps of up to this many ticks are taken for granted everywhere, which saves recording most.
+const unrecorded_gap = 2
+
+// The beam was clear at both ends of `possible`, and dark at both ends of `sure`.
+pub data Shadow { beam: Beam, possible: Span, sure: Span }
+
+pub type History {
+  // For each beam, the stretches between clear readings that held no shadow, in order.
+  gaps: List<List<Span>> = List.filled(beam_count, List<Span>()),
+  pub readonly shadows: List<Shadow> = [],
+  // The belt that each parcel's shadows surely cover, in order.
+  pub readonly groups: List<Span> = [],
+}
+
+pub fn History.new() -> History { History {} }
+
+// A reading may be taken anywhere in its tick, so both ends count.
+fn ticks_in(span: Span) -> Int { span.last - span.first + 1 }
+
+pub fn is_too_long(gap: Span) -> Bool { gap.last - gap.first > longest_gap }
+
+pub fn History.add(edit self, beam: Beam, stretch: Stretch) {
+  if stretch.shadow is some(sure) {
+    @shadows.push(Shadow { beam, possible: stretch.span, sure })
+    @add_to_group(sure)
+  } else if ticks_in(stretch.span) > unrecorded_gap {
+    @gaps[beam].push(stretch.span)
+  }
+}
+
+fn History.add_to_group(edit self, sure: Span) {
+  start = @groups.partition_point(group => sure.first - group.last >= parcel_spacing)
+  end = @groups.partition_point(group => group.first - sure.last < parcel_spacing)
+  var joined = sure
+  for group in @groups[start..end] { joined = joined.joined(group) }
+  @groups.remove_range(start, end)
+  @groups.insert(start, joined)
+}
+
+fn History.gaps_over(self, beam: Beam, span: Span) -> [Span] {
+  start = @gaps[beam].partition_point(gap => gap.last < span.first)
+  end = @gaps[beam].partition_point(gap => gap.first <= span.last)
+  @gaps[beam][start..end]
+}
+
+// The most belt, in ticks, that passed between two clear readings of a beam anywhere in `span`.
+pub fn History.widest_gap(self, beam: Beam, span: Span) -> Int {
+  var widest = unrecorded_gap
+  for gap in @gaps_over(beam, span) { widest = max(widest, ticks_in(gap)) }
+  widest
+}
+
+// The beams that lost track of the belt somewhere in `span`, and have come back since.
+pub fn History.lapsed_over(self, span: Span) -> Beams {
+  var lapsed = Beams()
+  for beam in 0..beam_count {
+    lapsed.set(beam, @gaps_over(beam, span).any(gap => is_too_long(gap)))
+  }
+
+  lapsed
+}
+
+// Drops everything that ended before `tick`.
+pub fn History.forget_before(edit self, tick: Int) {
+  for edit gaps in @gaps {
+    gaps.remove_range(0, gaps.partition_point(gap => gap.last < tick))
+  }
+
+  @shadows.retain(shadow => shadow.possible.last >= tick)
+  @groups.retain(group => group.last >= tick)
+}
