@@ -1,0 +1,55 @@
+import ./rig { Rig, ticks_per_mm }
+import ./scene { Event, Parcel, Part, Scene }
+import ./simulator { Simulator }
+
+// A box that covers 30 to 130 mm of the belt, and top beams 172 to 211.
+fn one_box(events: [Event] = []) -> Simulator {
+  box = Part { length: 100.0, width: 80.0, height: 30.0 }
+  Simulator(Scene { parcels: [Parcel { parts: [box], front: 30.0 }], events })
+}
+
+fn start_odometer() -> Odometer { Odometer(Rig.encoder()) }
+
+fn Curtain.run_to(edit self, mm: Int, edit odometer: Odometer) {
+  while odometer.ticks < mm * ticks_per_mm {
+    _ = @follow_edges(edit odometer)
+    @sweep(16, edit odometer)
+  }
+}
+
+fn pairs(set: Beams) -> List<(Int, Int)> { set.runs().map(run => (Int(run.first), Int(run.last))) }
+
+test "only the beams near the two edges are rescanned" with Rig = one_box() {
+  var curtain = Curtain(:top), odometer = start_odometer()
+  curtain.run_to(20, edit odometer)
+  expect curtain.follow_edges(edit odometer) == 0 and not curtain.sees_something()
+
+  curtain.run_to(40, edit odometer)
+  expect pairs(curtain.dark) == [(172, 211)]
+  expect curtain.follow_edges(edit odometer) == 28
+  expect curtain.is_undecided_before(80) and not curtain.is_undecided_before(60)
+
+  curtain.run_to(140, edit odometer)
+  expect curtain.history.shadows.map(shadow => Int(shadow.beam)).sorted()
+    == List.filled_by(40, index => 172 + index)
+  for shadow in curtain.history.shadows {
+    expect shadow.possible.first <= 60 <= shadow.sure.first
+    expect shadow.sure.last <= 260 <= shadow.possible.last
+  }
+
+  expect curtain.ever_out.is_empty()
+}
+
+test "beams that are dead, die or are dazzled are blind"
+    with Rig = one_box([
+      Event { at: 0.0, action: :beams(:top, 180, 181, :dead) },
+      Event { at: 60.0, action: :beams(:top, 190, 190, :dead) },
+      Event { at: 60.0, action: :beams(:top, 200, 200, :dazzled) },
+      Event { at: 90.0, action: :beams(:top, 200, 200, :shaded) },
+    ]) {
+  var curtain = Curtain(:top), odometer = start_odometer()
+  curtain.run_to(160, edit odometer)
+  expect pairs(curtain.blind_over(Span { first: 50, last: 270 }))
+    == [(180, 181), (190, 190), (200, 200)]
+  expect curtain.history.shadows.size == 36
+}
