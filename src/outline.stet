@@ -1,0 +1,136 @@
+// Turns a parcel's shadows into bounds on its size.
+//
+// The inner outline joins the places where a beam was surely blocked. The outer one holds every
+// place that the parcel could have reached unseen, given that its parts are at least 30 mm across
+// and have no corner sharper than a right angle. Such a corner reaches into an opening by at most
+// half of the opening's width, whether that's between two beams or between two readings of one.
+import ./beams { Beams }
+import ./calipers { Interval }
+import ./history { History, Shadow }
+import ./hull { Hull, Point }
+import ./rig { Beam, beam_count, beam_pitch, position, ticks_per_mm }
+import ./size { Bounds, Measurement, Millimeters }
+import ./track { Span }
+
+// A whole part could hide between working beams that are farther apart, and go on for any length.
+pub const widest_opening = beams.reach * beam_pitch
+
+// What one frame saw of one parcel. `span` is all the belt that the parcel could cover.
+pub data View { history: read History, blind: Beams, span: Span }
+
+// The belt that a parcel could cover, if its shadows surely cover `group`.
+pub fn possible_span(seen: History, group: Span) -> Span {
+  var span = group
+  for shadow in seen.shadows {
+    if shadow.sure.overlaps(group) { span = span.joined(shadow.possible) }
+  }
+
+  Span { first: span.first - widest_opening / 2, last: span.last + 1 + widest_opening / 2 }
+}
+
+fn View.shadows(self) -> List<Shadow> {
+  @history.shadows.filter(shadow => shadow.possible.overlaps(@span))
+}
+
+// A fence is the nearest beam that would have seen the parcel cross it. A blind beam never is one.
+fn View.fence_from(self, start: Int, step: Int) -> Beam? {
+  claim if result is some(fence) { not @blind.has(fence) }
+
+  var next = start
+  while Beam.of(next) is some(beam) {
+    if not @blind.has(beam) { return beam }
+    next += step
+  }
+
+  none
+}
+
+// How far a corner could have poked past a fence between two of its readings.
+fn View.overshoot(self, fence: Beam, span: Span) -> Int {
+  @history.widest_gap(fence, span).ceil_div(2)
+}
+
+fn inner_points(shadows: [Shadow]) -> List<Point> {
+  var points = List<Point>()
+  for shadow in shadows {
+    // A reading may have been taken anywhere in its tick, so the first one only counts from its
+    // end.
+    if shadow.sure.first < shadow.sure.last {
+      points.push(Point { x: shadow.sure.first + 1, y: position(shadow.beam) })
+      points.push(Point { x: shadow.sure.last, y: position(shadow.beam) })
+    }
+  }
+
+  points
+}
+
+// Returns none if the parcel could extend any distance: out of the frame, or along blind beams.
+fn View.outer_points(self, shadows: [Shadow]) -> List<Point>? {
+  var points = List<Point>()
+  for shadow in shadows {
+    left = try @fence_from(shadow.beam - 1, -1)
+    right = try @fence_from(shadow.beam + 1, 1)
+    (front, back) = (shadow.possible.first, shadow.possible.last + 1)
+    for (fence, outward) in [(left, -1), (right, 1)] {
+      opening = if @blind.has(shadow.beam) {
+        position(right) - position(left)
+      } else {
+        (position(fence) - position(shadow.beam)).abs()
+      }
+
+      if opening > widest_opening { return none }
+      for y in [position(shadow.beam), position(fence)] {
+        points.push(Point { x: front - opening.ceil_div(2), y })
+        points.push(Point { x: back + opening.ceil_div(2), y })
+      }
+
+      beyond = position(fence) + outward * @overshoot(fence, shadow.possible)
+      points.push(Point { x: front, y: beyond })
+      points.push(Point { x: back, y: beyond })
+    }
+  }
+
+  points
+}
+
+// Rounds outward, to whole millimeters.
+fn to_bounds(ticks: Interval) -> Bounds {
+  (low, high) = (ticks.low / F64(ticks_per_mm), ticks.high / F64(ticks_per_mm))
+  Bounds {
+    low: whole(low.floor()),
+    high: if high == F64.infinity() { none } else { whole(high.ceil()) },
+  }
+}
+
+fn whole(mm: F64) -> Millimeters { mm.to_int() else panic("a side is finite") }
+
+// Returns the length and the width of the smallest rectangle around the footprint.
+fn footprint(top: View) -> (Bounds, Bounds) {
+  shadows = top.shadows()
+
+  // If no place is sure, any single point serves, since it has no size in any direction.
+  inner = Hull.of(inner_points(shadows))
+    else Hull.of([Point { x: 0, y: 0 }])
+    else panic("one point has a hull")
+  outer = if top.outer_points(shadows) is some(points) { Hull.of(points) } else { none }
+  sides = calipers.bound_sides(inner, outer)
+  (to_bounds(sides.length), to_bounds(sides.width))
+}
+
+// A parcel lies on the belt, so its height is that of its top, even if it's under every beam.
+fn height(side: View) -> Bounds {
+  var reached = 0, first_unshaded = 0
+  for shadow in side.shadows() {
+    if shadow.sure.overlaps(side.span) { reached = max(reached, position(shadow.beam)) }
+    first_unshaded = max(first_unshaded, shadow.beam + 1)
+  }
+
+  low = reached / ticks_per_mm
+  fence = side.fence_from(first_unshaded, 1) else return Bounds { low, high: none }
+  Bounds { low, high: (position(fence) + side.overshoot(fence, side.span)).ceil_div(ticks_per_mm) }
+}
+
+pub fn measure(top: View, side: View) -> Measurement {
+  (length, width) = footprint(top)
+  Measurement { length, width, height: height(side) }
+}
