@@ -1,0 +1,80 @@
+// The scanning loop, which runs both frames and measures each parcel once it has passed them.
+import ./beams { Beams, Run }
+import ./curtain { Curtain }
+import ./history { parcel_spacing }
+import ./outline { View, widest_opening }
+import ./pulse { Odometer }
+import ./rig { Rig, beam_pitch, ticks_per_mm }
+import ./size { Measurement }
+import ./track { longest_gap }
+
+// The fewest beams that a frame sweeps in a round, and how often passed parcels are looked for.
+const least_sweep = 8
+const settle_every = 10 * ticks_per_mm
+
+// How far a parcel could extend beyond the belt that its shadows surely cover.
+const margin = longest_gap + 1 + widest_opening / 2
+
+// `blind_top` and `blind_side` are the beams that had to be worked around.
+pub data Scan { measurement: Measurement, blind_top: Beams, blind_side: Beams }
+
+type Sizer { odometer: Odometer, top: Curtain, side: Curtain }
+
+fn Sizer.new() -> Sizer {
+  Sizer { odometer: Odometer(Rig.encoder()), top: Curtain(:top), side: Curtain(:side) }
+}
+
+// The side frame rests until the top one sees something, which leaves it time for a full sweep.
+// Each sweep is in proportion to the edges, so that no number of edges can starve it.
+fn Sizer.scan_round(edit self) {
+  if not @top.sees_something() { return @top.sweep(least_sweep, edit @odometer) }
+
+  near_edges = @top.follow_edges(edit @odometer) + @side.follow_edges(edit @odometer)
+  share = max(near_edges / 3, least_sweep)
+  @top.sweep(share, edit @odometer)
+  @side.sweep(share, edit @odometer)
+}
+
+// Measures the first parcel, if both frames have seen all of it and no other shadow can join it.
+fn Sizer.settle(edit self) -> Scan? {
+  group = try @top.history.groups.first()
+  side_done = group.last + margin + rig.offset(:side) + longest_gap
+  if @odometer.ticks <= max(side_done, group.last + parcel_spacing) { return none }
+  if @top.is_undecided_before(group.last + parcel_spacing) { return none }
+
+  span = outline.possible_span(@top.history, group)
+  (blind_top, blind_side) = (@top.blind_over(span), @side.blind_over(span))
+  measurement = outline.measure(
+    View { history: @top.history, blind: blind_top, span },
+    View { history: @side.history, blind: blind_side, span },
+  )
+  @forget_before(span.last)
+  Scan { measurement, blind_top, blind_side }
+}
+
+fn Sizer.forget_before(edit self, tick: Int) {
+  @top.history.forget_before(tick)
+  @side.history.forget_before(tick)
+}
+
+// Scans until the last parcel has been measured, and passes each one to `report` in turn.
+//
+// Returns the runs of the top frame's beams that were out at some time, and wide enough for a whole
+// parcel to have passed unseen.
+pub fn run<E>(report: fn(Scan) fails E) -> List<Run> {
+  // Time can't add to a length, since the scanner knows the belt only by its encoder.
+  claim never uses Clock except [report]
+
+  var sizer = Sizer(), next_settle = 0
+  while Rig.expects_parcels() or sizer.top.sees_something() {
+    sizer.scan_round()
+    now = sizer.odometer.ticks
+    if now < next_settle { continue }
+
+    next_settle = now + settle_every
+    while sizer.settle() is some(scan) { report(scan) }
+    if not sizer.top.sees_something() { sizer.forget_before(now - margin) }
+  }
+
+  sizer.top.ever_out.runs().filter(out => (out.last - out.first + 2) * beam_pitch > widest_opening)
+}
