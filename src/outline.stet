@@ -132,5 +132,9 @@ fn height(side: View) -> Bounds {
 
 pub fn measure(top: View, side: View) -> Measurement {
   (length, width) = footprint(top)
-  Measurement { length, width, height: height(side) }
+  seen = height(side)
+
+  // A parcel of unknown length may have its highest part beyond the belt that was looked at.
+  high: Millimeters? = if length.high is none { none } else { seen.high }
+  Measurement { length, width, height: Bounds { low: seen.low, high } }
 }

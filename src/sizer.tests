@@ -95,6 +95,14 @@ test "a tail that runs along dead beams isn't cut off" {
   expect measure(parcel, [at(0.0, :beams(:top, 183, 200, :dead))]).length.high is none
 }
 
+test "a tall part that the top frame missed isn't ruled out" {
+  body = Part { length: 120.0, width: 120.0, height: 60.0 }
+  neck = Part { length: 200.0, width: 30.0, height: 20.0, along: 150.0 }
+  head = Part { length: 40.0, width: 30.0, height: 300.0, along: 230.0 }
+  parcel = Parcel { parts: [body, neck, head], front: 50.0 }
+  expect measure(parcel, [at(0.0, :beams(:top, 183, 200, :dead))]).height.holds(300.0)
+}
+
 test "parcels 70 mm apart are measured apart" {
   scans = play([
     box(100.0, 80.0, 300.0),
@@ -111,4 +119,132 @@ test "a belt that outruns the scan gives no upper bound" {
   scans = play([box(400.0, 300.0, 75.0, turn: 20.0)], [at(0.0, :speed(5000))]).0
   expect scans.size > 0
   expect scans.all(scan => scan.measurement.largest() is none)
+}
+
+fn draw(edit rng: random.Rng, low: F64, high: F64) -> F64 { low + (high - low) * rng.float() }
+
+// A drum, a box, or up to three boxes, each of which is centered somewhere in the one before it.
+fn random_parts(edit rng: random.Rng) -> List<Part> {
+  var parts = List<Part>(), along = 0.0, across = 0.0
+  is_drum = rng.chance(0.15)
+  for _ in 0..if is_drum { 1 } else { rng.between(1, 3) } {
+    most = if rng.chance(0.3) { 35.0 } else { 250.0 }
+    (length, height) = (draw(edit rng, 30.0, 250.0), draw(edit rng, 0.2, 400.0))
+    width = if is_drum { length } else { draw(edit rng, 30.0, most) }
+    parts.push(Part {
+      shape: if is_drum { :drum } else { :box },
+      length,
+      width,
+      height,
+      along,
+      across,
+    })
+
+    along += draw(edit rng, -length, length) / 2.0
+    across += draw(edit rng, -width, width) / 2.0
+  }
+
+  parts
+}
+
+// Trouble that starts at power-on or while the parcel passes.
+fn random_events(edit rng: random.Rng, back: F64) -> List<Event> {
+  var events = [at(0.0, :speed(rng.between(300, 1200)))] + List<Event>()
+  for _ in 0..rng.below(12) {
+    when = if rng.chance(0.3) { 0.0 } else { draw(edit rng, 30.0, back + 80.0) }
+    frame: rig.Frame = if rng.chance(0.7) { :top } else { :side }
+    first = rng.between(0, 280)
+    last = first + rng.below(if rng.chance(0.1) { 100 } else { 6 })
+    match rng.below(7) {
+      0 => events.push(at(when, :stop(30ms)))
+      1 => events.push(at(when, :speed(rng.between(200, 1500))))
+      2 => events.push(at(when, :light(rng.below(2500), rng.below(1000))))
+      3 => events.push(at(when, :beams(frame, first, last, :dim)))
+      4 => {
+        events.push(at(when, :beams(frame, first, last, :dazzled)))
+        events.push(at(when + draw(edit rng, 1.0, 60.0), :beams(frame, first, last, :shaded)))
+      }
+      else => events.push(at(when, :beams(frame, first, last, :dead)))
+    }
+  }
+
+  events
+}
+
+// The true length and width, by laying a rectangle along every pair of the parts' corners.
+fn true_footprint(parts: [Part]) -> (F64, F64) {
+  if parts[0].shape is :drum { return (parts[0].length, parts[0].length) }
+
+  var corners = List<(F64, F64)>(), best = (1e9, 1e9)
+  for part in parts {
+    for (x, y) in [(-0.5, -0.5), (-0.5, 0.5), (0.5, -0.5), (0.5, 0.5)] {
+      corners.push((part.along + x * part.length, part.across + y * part.width))
+    }
+  }
+
+  for (ax, ay) in corners {
+    for (bx, by) in corners {
+      angle = (by - ay).atan2(bx - ax)
+      along = corners.map(((x, y)) => x * angle.cos() + y * angle.sin()).sorted_by(each => each)
+      across = corners.map(((x, y)) => y * angle.cos() - x * angle.sin()).sorted_by(each => each)
+      sides = (along[corners.size - 1] - along[0], across[corners.size - 1] - across[0])
+      if sides.0 * sides.1 < best.0 * best.1 { best = sides }
+    }
+  }
+
+  best
+}
+
+// Whether the belt stays at a speed that the scan keeps up with, and the top frame never loses
+// seven beams in a row.
+fn is_mild(events: [Event]) -> Bool {
+  var lost = Beams()
+  for event in events {
+    if event.action is :speed(speed) and speed > 1000 { return false }
+    if event.action is :beams(:top, first, last, _) {
+      for beam in first..=last { lost.set(beam, true) }
+    }
+  }
+
+  lost.runs().all(each => each.last - each.first < 6)
+}
+
+// Whether every corner is at least 20 mm inside the top frame.
+fn fits_frame(parcel: Parcel) -> Bool {
+  (cos, sin) = (parcel.turn.to_radians().cos(), parcel.turn.to_radians().sin())
+  parcel.parts.all(
+    part => (parcel.shift + part.along * sin + part.across * cos).abs()
+        + (part.length * sin.abs() + part.width * cos.abs()) / 2.0
+      < 364.0
+  )
+}
+
+fn check_random_parcel(seed: Int) {
+  var rng = random.new(seed)
+  turn = if rng.chance(0.3) { draw(edit rng, -2.0, 2.0) } else { draw(edit rng, -180.0, 180.0) }
+  parcel = Parcel {
+    parts: random_parts(edit rng),
+    front: draw(edit rng, 50.0, 60.0),
+    turn,
+    shift: draw(edit rng, -100.0, 100.0),
+  }
+
+  events = random_events(edit rng, parcel.back())
+  (scans, unwatched) = play([parcel], events)
+  (length, width) = true_footprint(parcel.parts)
+  var height = 0.0
+  for part in parcel.parts { height = max(height, part.height) }
+  for scan in scans { expect scan.measurement.holds(length, width, height) }
+
+  if is_mild(events) and fits_frame(parcel) {
+    expect scans.size == 1 and scans[0].measurement.largest() is not none and unwatched.is_empty()
+  } else if scans.size != 1 {
+    // Only a wide run of blind beams can hide a parcel, or cut it in two, and that's never silent.
+    expect not unwatched.is_empty() and scans.all(scan => scan.measurement.largest() is none)
+  }
+}
+
+test "whatever goes wrong, an odd parcel's true size is within its bounds" {
+  set_time_limit(300s)
+  for seed in 0..120 { check_random_parcel(seed) }
 }
