@@ -248,3 +248,51 @@ test "whatever goes wrong, an odd parcel's true size is within its bounds" {
   set_time_limit(300s)
   for seed in 0..120 { check_random_parcel(seed) }
 }
+
+// The plain scanner pulses every beam of both frames in turn, wherever the parcel is.
+fn measure_by_full_sweeps(parcel: Parcel, events: [Event]) -> Measurement {
+  var simulator = Simulator(Scene { parcels: [parcel], events })
+  with Rig = edit simulator {
+    var sizer = Sizer()
+    loop {
+      sizer.top.sweep(rig.beam_count, edit sizer.odometer)
+      sizer.side.sweep(rig.beam_count, edit sizer.odometer)
+      if sizer.settle() is some(scan) { return scan.measurement }
+    }
+  }
+}
+
+test "following the edges bounds a footprint on a fast belt more closely than full sweeps do" {
+  fast = [at(0.0, :speed(1000))]
+  parcel = box(300.0, 200.0, 150.0, turn: each(0.0, 3.0, 25.0, 45.0))
+  (found, plain) = (measure(parcel, fast), measure_by_full_sweeps(parcel, fast))
+  expect found.holds(300.0, 200.0, 150.0) and plain.holds(300.0, 200.0, 150.0)
+  expect found.length.spread() < plain.length.spread()
+  expect found.width.spread() < plain.width.spread()
+}
+
+// A stopped belt, on which a box covers top beams 100 to 199 and side beams 0 to 49.
+type StillRig { has_box: Bool = false, pulses: Int = 0, near_edges: Int = 0 }
+
+StillRig is Rig {
+  fn sample(edit self, frame: rig.Frame, beam: rig.Beam, is_lit: Bool) -> rig.Level {
+    if not is_lit { return 0 }
+
+    (first, last) = if frame is :top { (100, 199) } else { (-99, 49) }
+    @pulses += 1
+    @near_edges += Int(min((beam - first).abs(), (beam - last).abs()) <= 7)
+    if @has_box and first <= beam <= last { 0 } else { 1000 }
+  }
+
+  fn encoder(self) -> u16 { 0 }
+  fn expects_parcels(self) -> Bool { true }
+}
+
+test "most pulses go to the beams near the edges" with Rig = StillRig {} {
+  var sizer = Sizer()
+  sizer.top.sweep(rig.beam_count, edit sizer.odometer)
+  sizer.side.sweep(rig.beam_count, edit sizer.odometer)
+  Rig.has_box = true
+  for _ in 0..1000 { sizer.scan_round() }
+  expect Rig.near_edges * 10 > Rig.pulses * 6
+}
