@@ -1,0 +1,62 @@
+test "parcels follow each other, a gap apart" {
+  parcels = parse("box 300x200x100\n\ngap 100  # closer\ndrum 80x50 turn=-30 shift=12\r\n").parcels
+  expect parcels == [
+    Parcel { parts: [Part { length: 300.0, width: 200.0, height: 100.0 }], front: 150.0 },
+    Parcel {
+      parts: [Part { shape: :drum, length: 80.0, width: 80.0, height: 50.0 }],
+      front: 550.0,
+      turn: -30.0,
+      shift: 12.0,
+    },
+  ]
+}
+
+test "a part makes its parcel longer" {
+  parcels = parse("box 100x100x10\nand box 100x40x30 along=-90 across=5\nbox 50x50x50").parcels
+  expect parcels[0].parts[1]
+    == Part { length: 100.0, width: 40.0, height: 30.0, along: -90.0, across: 5.0 }
+  expect parcels[1].front == 150.0 + 190.0 + 300.0
+}
+
+test "an event is at power-on, between parcels, or measured from the last one's front" {
+  text =
+    "dead top 5-7\nspeed 250 at=9\nbox 100x100x10\nstop 3 at=40\nlight 900 flicker=80\ndim side 2"
+  expect parse(text).events == [
+    Event { at: 0.0, action: :beams(:top, 5, 7, :dead) },
+    Event { at: 9.0, action: :speed(250) },
+    Event { at: 190.0, action: :stop(3s) },
+    Event { at: 400.0, action: :light(900, 80) },
+    Event { at: 400.0, action: :beams(:side, 2, 2, :dim) },
+  ]
+}
+
+table mistakes(row: Int) -> (Str, Str) {
+  0    => ("crate 1x1x1", "crate isn't something that a scene can have")
+  1    => ("box 10x10", "expected LENGTHxWIDTHxHEIGHT")
+  2    => ("drum 10x0", "a side has to be a whole number from 1 to 10000")
+  3    => ("box 1x1x1 trun=3", "didn't expect trun=")
+  4    => ("box 1x1x1 turn=3 turn=4", "turn is given twice")
+  5    => ("and box 1x1x1", "there's no parcel to add to")
+  6    => ("speed 0", "the speed has to be a whole number from 1 to 5000")
+  7    => ("dead top 384", "a beam has to be a whole number from 0 to 383")
+  8    => ("dead top 9-8", "the last beam has to be a whole number from 9 to 383")
+  9    => ("dead left 1", "expected top or side")
+  10   => ("stop 1 2", "didn't expect 2")
+  else => ("at=3", "expected a word before the options")
+}
+
+test "a mistake is reported with its line" {
+  (line, message) = mistakes(each(0..12))
+  _ = parse("# a comment\n{line}") catch e {
+    expect e == InvalidScene { line_number: 2, message }
+    return
+  }
+
+  panic("it was accepted")
+}
+
+test "damaged text is read or refused, and never panics" (position: u8, damage: Text) {
+  text = "box 30x20x10 turn=5\nand drum 9x9 along=3\ndead top 1-2 at=4\nlight 9 flicker=1\nstop 1"
+  cut = Int(position) % text.size
+  _ = parse("{text[..cut]}{damage}{text[cut + 1..]}") catch _ { Scene {} }
+}
