@@ -5,6 +5,9 @@ import ./scene { Action, Condition, Event, Parcel, Part, Scene, Shape }
 const longest_mm = 10_000
 const longest_stop_seconds = 3600
 
+// However small the gap, the scanner sees an empty belt first, and so finds its working beams.
+const first_front = 150.0
+
 pub data InvalidScene { line_number: Int, message: Text }
 type Mistake { message: Text }
 
@@ -98,7 +101,7 @@ fn Builder.cursor(self) -> F64 {
 fn Builder.add_parcel(edit self, shape: Shape, edit words: Words) {
   part = words.part(shape)
   turn = F64(words.option("turn", -360, 360) else 0)
-  front = @cursor() + @gap / 2.0
+  front = if @parcels.is_empty() { first_front } else { @cursor() + @gap / 2.0 }
   @parcels.push(Parcel { parts: [part], front, turn, shift: words.offset("shift") })
 }
 

@@ -1,0 +1,53 @@
+// The text that the operator reads.
+import printf
+import ./beams { Run }
+import ./prices { Class, Verdict }
+import ./rig { Frame }
+import ./size { Bounds }
+import ./sizer { Scan }
+
+fn bounds_text(bounds: Bounds) -> Text {
+  high = bounds.high else return "at least {bounds.low} mm"
+  "{bounds.low} to {high} mm"
+}
+
+fn run_text(run: Run) -> Text {
+  if run.first == run.last { "{run.first}" } else { "{run.first}-{run.last}" }
+}
+
+fn beams_text(frame: Frame, runs: [Run]) -> Text {
+  is_one = runs is [only] and only.first == only.last
+  noun = if is_one { "beam" } else { "beams" }
+  list = runs.map(run => run_text(run)).join(", ")
+  "{frame.name} {noun} {list}"
+}
+
+fn class_name(class: Class) -> Text { printf.replace_control_chars(class.name) }
+
+// Only an assigned class is shown with a price, so that nothing else can be taken for one.
+fn verdict_text(classes: [Class], verdict: Verdict) -> Text {
+  match verdict {
+    :class(row) => "{class_name(classes[row])}, price {classes[row].price}"
+    :between(low, high) =>
+      "none: the bounds run from {class_name(classes[low])} to {class_name(classes[high])}"
+    :at_least(low) => "none: it may be too large for {class_name(classes[low])}"
+    :too_large => "none: too large for every class"
+  }
+}
+
+pub fn parcel(number: Int, scan: Scan, classes: [Class], verdict: Verdict) -> Text {
+  var text = "parcel {number}\n"
+  text.add("  length  {bounds_text(scan.measurement.length)}\n")
+  text.add("  width   {bounds_text(scan.measurement.width)}\n")
+  text.add("  height  {bounds_text(scan.measurement.height)}\n")
+  for (frame, blind) in [(Frame.top, scan.blind_top), (Frame.side, scan.blind_side)] {
+    if not blind.is_empty() { text.add("  without {beams_text(frame, blind.runs())}\n") }
+  }
+
+  text.add("  class   {verdict_text(classes, verdict)}")
+  text
+}
+
+pub fn unwatched(runs: [Run]) -> Text {
+  "warning: a parcel could have passed unseen at {beams_text(:top, runs)}"
+}
