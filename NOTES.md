@@ -19,7 +19,7 @@
 - A parcel with a missing upper bound gets no class, even from a row that has no limits.
 - If the length has no upper bound, neither has the height, since the highest part may have been missed.
 - If rectangles that lie different ways are nearly equal in area, as around a triangle, the bounds cover them all.
-- Parcels less than 60 mm apart are measured as one.
+- Parcels are measured as one if the shadows that were seen of them are less than 60 mm apart.
 - A parcel is printed about 110 mm after it leaves the top frame. If a top beam has just died, that waits for up to 3 m of belt, until the beam is known to be dead.
 - A beam is blind for a parcel if more than 20 mm of it passed with no usable reading. It's used again once it reads clear.
 - The run ends with a warning if seven or more top beams in a row were each blind at some time.
