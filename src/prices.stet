@@ -20,8 +20,43 @@ Class is csv.Csv { name as "class" }
 
 fn is_within(value: Int, limit: Millimeters?) -> Bool { limit is not some(most) or value <= most }
 
+// Whether a, b and c are the three sides, in any order.
+spec fn are_sides_of(size: Dimensions, a: Int, b: Int, c: Int) -> Bool {
+  (l, w, h) = (size.length, size.width, size.height)
+  (a == l and b == w and c == h)
+    or (a == l and b == h and c == w)
+    or (a == w and b == l and c == h)
+    or (a == w and b == h and c == l)
+    or (a == h and b == l and c == w)
+    or (a == h and b == w and c == l)
+}
+
 // A parcel can be turned any way up, so its sides are compared by rank.
 pub fn Class.takes(self, size: Dimensions) -> Bool {
+  // Limits are inclusive, and a blank one doesn't apply. This shares no helper with the code.
+  claim every a: Millimeters, b: Millimeters, c: Millimeters {
+    if are_sides_of(size, a, b, c) and a >= b >= c {
+      result
+        == (a <= (@longest else a)
+          and b <= (@middle else b)
+          and c <= (@shortest else c)
+          and (if @total is some(most) { a + b + c <= most }))
+    }
+  }
+
+  // A parcel isn't refused if there's some way to put it in a box of the row's three limits.
+  claim every a: Millimeters, b: Millimeters, c: Millimeters {
+    if are_sides_of(size, a, b, c)
+        and @total is none
+        and (@longest, @middle, @shortest) is (some(long), some(middle), some(short))
+        and long >= middle >= short
+        and a <= long
+        and b <= middle
+        and c <= short {
+      result
+    }
+  }
+
   is_within(size.longest(), @longest)
     and is_within(size.middle(), @middle)
     and is_within(size.shortest(), @shortest)

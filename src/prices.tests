@@ -26,6 +26,17 @@ test "a parcel may stand on any side" {
   expect classify(sample(), between([251, 20, 330], [260, 30, 340])) == :class(0)
 }
 
+test "each column limits its own side, up to and including its number" {
+  class = parse("{heading}A,1,400,300,200,850\n")[0]
+  for (length, width, height) in [(400, 300, 150), (200, 400, 250), (300, 200, 350)] {
+    expect class.takes(Dimensions { length, width, height })
+  }
+
+  for (length, width, height) in [(401, 9, 9), (9, 301, 301), (201, 201, 201), (400, 300, 151)] {
+    expect not class.takes(Dimensions { length, width, height })
+  }
+}
+
 test "bounds on both sides of a limit give no class" {
   expect classify(sample(), between([300, 200, 100], [301, 200, 100])) == :between(2, 0)
   expect classify(sample(), between([500, 300, 200], [501, 300, 200])) == :at_least(0)

@@ -19,6 +19,12 @@ pub fn Bounds.has(self, value: Int) -> Bool {
 pub data Measurement { length: Bounds, width: Bounds, height: Bounds }
 
 pub fn Measurement.allows(self, size: Dimensions) -> Bool {
+  // The claims about classes rest on this, so it mustn't leave out a size that's within the bounds.
+  claim result
+    == (@length.low <= size.length <= (@length.high else size.length)
+      and @width.low <= size.width <= (@width.high else size.width)
+      and @height.low <= size.height <= (@height.high else size.height))
+
   @length.has(size.length) and @width.has(size.width) and @height.has(size.height)
 }
 
