@@ -1,4 +1,5 @@
 import random
+import ./odd_parcels { draw }
 import ./scene { Action, Event, Parcel, Part, Scene }
 import ./simulator { Simulator }
 import ./size { Bounds }
@@ -121,123 +122,24 @@ test "a belt that outruns the scan gives no upper bound" {
   expect scans.all(scan => scan.measurement.largest() is none)
 }
 
-fn draw(edit rng: random.Rng, low: F64, high: F64) -> F64 { low + (high - low) * rng.float() }
-
-// A drum, a box, or up to three boxes, each of which is centered somewhere in the one before it.
-fn random_parts(edit rng: random.Rng) -> List<Part> {
-  var parts = List<Part>(), along = 0.0, across = 0.0
-  is_drum = rng.chance(0.15)
-  for _ in 0..if is_drum { 1 } else { rng.between(1, 3) } {
-    most = if rng.chance(0.3) { 35.0 } else { 250.0 }
-    (length, height) = (draw(edit rng, 30.0, 250.0), draw(edit rng, 0.2, 400.0))
-    width = if is_drum { length } else { draw(edit rng, 30.0, most) }
-    parts.push(Part {
-      shape: if is_drum { :drum } else { :box },
-      length,
-      width,
-      height,
-      along,
-      across,
-    })
-
-    along += draw(edit rng, -length, length) / 2.0
-    across += draw(edit rng, -width, width) / 2.0
-  }
-
-  parts
-}
-
-// Trouble that starts at power-on or while the parcel passes.
-fn random_events(edit rng: random.Rng, back: F64) -> List<Event> {
-  var events = [at(0.0, :speed(rng.between(300, 1200)))] + List<Event>()
-  for _ in 0..rng.below(12) {
-    when = if rng.chance(0.3) { 0.0 } else { draw(edit rng, 30.0, back + 80.0) }
-    frame: rig.Frame = if rng.chance(0.7) { :top } else { :side }
-    first = rng.between(0, 280)
-    last = first + rng.below(if rng.chance(0.1) { 100 } else { 6 })
-    match rng.below(7) {
-      0 => events.push(at(when, :stop(30ms)))
-      1 => events.push(at(when, :speed(rng.between(200, 1500))))
-      2 => events.push(at(when, :light(rng.below(2500), rng.below(1000))))
-      3 => events.push(at(when, :beams(frame, first, last, :dim)))
-      4 => {
-        events.push(at(when, :beams(frame, first, last, :dazzled)))
-        events.push(at(when + draw(edit rng, 1.0, 60.0), :beams(frame, first, last, :shaded)))
-      }
-      else => events.push(at(when, :beams(frame, first, last, :dead)))
-    }
-  }
-
-  events
-}
-
-// The true length and width, by laying a rectangle along every pair of the parts' corners.
-fn true_footprint(parts: [Part]) -> (F64, F64) {
-  if parts[0].shape is :drum { return (parts[0].length, parts[0].length) }
-
-  var corners = List<(F64, F64)>(), best = (1e9, 1e9)
-  for part in parts {
-    for (x, y) in [(-0.5, -0.5), (-0.5, 0.5), (0.5, -0.5), (0.5, 0.5)] {
-      corners.push((part.along + x * part.length, part.across + y * part.width))
-    }
-  }
-
-  for (ax, ay) in corners {
-    for (bx, by) in corners {
-      angle = (by - ay).atan2(bx - ax)
-      along = corners.map(((x, y)) => x * angle.cos() + y * angle.sin()).sorted_by(each => each)
-      across = corners.map(((x, y)) => y * angle.cos() - x * angle.sin()).sorted_by(each => each)
-      sides = (along[corners.size - 1] - along[0], across[corners.size - 1] - across[0])
-      if sides.0 * sides.1 < best.0 * best.1 { best = sides }
-    }
-  }
-
-  best
-}
-
-// Whether the belt stays at a speed that the scan keeps up with, and the top frame never loses
-// seven beams in a row.
-fn is_mild(events: [Event]) -> Bool {
-  var lost = Beams()
-  for event in events {
-    if event.action is :speed(speed) and speed > 1000 { return false }
-    if event.action is :beams(:top, first, last, _) {
-      for beam in first..=last { lost.set(beam, true) }
-    }
-  }
-
-  lost.runs().all(each => each.last - each.first < 6)
-}
-
-// Whether every corner is at least 20 mm inside the top frame.
-fn fits_frame(parcel: Parcel) -> Bool {
-  (cos, sin) = (parcel.turn.to_radians().cos(), parcel.turn.to_radians().sin())
-  parcel.parts.all(
-    part => (parcel.shift + part.along * sin + part.across * cos).abs()
-        + (part.length * sin.abs() + part.width * cos.abs()) / 2.0
-      < 364.0
-  )
+// Whether the bounds hold the parcel's true size, and set no limit on what's out of the beams'
+// reach.
+fn Scan.fits(self, parcel: Parcel) -> Bool {
+  (length, width, height) = odd_parcels.true_size(parcel)
+  @measurement.holds(length, width, height) and (height < 767.0 or @measurement.height.high is none)
 }
 
 fn check_random_parcel(seed: Int) {
   var rng = random.new(seed)
-  turn = if rng.chance(0.3) { draw(edit rng, -2.0, 2.0) } else { draw(edit rng, -180.0, 180.0) }
-  parcel = Parcel {
-    parts: random_parts(edit rng),
-    front: draw(edit rng, 50.0, 60.0),
-    turn,
-    shift: draw(edit rng, -100.0, 100.0),
-  }
-
-  events = random_events(edit rng, parcel.back())
+  parcel = odd_parcels.random_parcel(edit rng, front: draw(edit rng, 50.0, 60.0))
+  events = [at(0.0, :speed(rng.between(300, 1200)))]
+    + odd_parcels.random_trouble(edit rng, rng.below(12), 30.0, parcel.back() + 80.0)
   (scans, unwatched) = play([parcel], events)
-  (length, width) = true_footprint(parcel.parts)
-  var height = 0.0
-  for part in parcel.parts { height = max(height, part.height) }
-  for scan in scans { expect scan.measurement.holds(length, width, height) }
+  for scan in scans { expect scan.fits(parcel) }
 
-  if is_mild(events) and fits_frame(parcel) {
-    expect scans.size == 1 and scans[0].measurement.largest() is not none and unwatched.is_empty()
+  if odd_parcels.is_mild(events) {
+    expect scans.size == 1 and unwatched.is_empty()
+    if odd_parcels.is_in_view(parcel, events) { expect scans[0].measurement.largest() is not none }
   } else if scans.size != 1 {
     // Only a wide run of blind beams can hide a parcel, or cut it in two, and that's never silent.
     expect not unwatched.is_empty() and scans.all(scan => scan.measurement.largest() is none)
@@ -247,6 +149,14 @@ fn check_random_parcel(seed: Int) {
 test "whatever goes wrong, an odd parcel's true size is within its bounds" {
   set_time_limit(300s)
   for seed in 0..120 { check_random_parcel(seed) }
+}
+
+test "a parcel that reaches the side frame's top beam has no upper bound on its height" {
+  height = each(760.0, 766.9, 767.0, 900.0)
+  found = measure(box(100.0, 80.0, height, turn: 20.0))
+  expect found.holds(100.0, 80.0, height) and found.height.low >= 759
+  expect (found.height.high is none) == (height >= 767.0)
+  expect found.length.spread() <= 14 and found.width.spread() <= 14
 }
 
 // The plain scanner pulses every beam of both frames in turn, wherever the parcel is.
