@@ -122,16 +122,15 @@ pub fn is_troubled(events: [Event], frame: Frame, beam: Int) -> Bool {
   )
 }
 
-// Whether the belt stays at a speed that the scan keeps up with, and the top frame never loses
-// seven beams in a row.
-pub fn is_mild(events: [Event]) -> Bool {
+// Whether the belt keeps to `top_speed`, and the top frame never loses seven beams in a row.
+pub fn is_mild(events: [Event], top_speed: Int) -> Bool {
   var in_a_row = 0
   for beam in 0..384 {
     in_a_row = if is_troubled(events, :top, beam) { in_a_row + 1 } else { 0 }
     if in_a_row == 7 { return false }
   }
 
-  not events.any(event => event.action is :speed(speed) and speed > 1000)
+  not events.any(event => event.action is :speed(speed) and speed > top_speed)
 }
 
 // Whether every corner is at least 20 mm inside the top frame, and a sound side beam passes over.

@@ -129,6 +129,9 @@ fn Scan.fits(self, parcel: Parcel) -> Bool {
   @measurement.holds(length, width, height) and (height < 767.0 or @measurement.height.high is none)
 }
 
+// At worst, when both frames meet long edges at once, a beam waits 27 ms to be swept.
+const safe_speed = 700
+
 fn check_random_parcel(seed: Int) {
   var rng = random.new(seed)
   parcel = odd_parcels.random_parcel(edit rng, front: draw(edit rng, 50.0, 60.0))
@@ -137,7 +140,8 @@ fn check_random_parcel(seed: Int) {
   (scans, unwatched) = play([parcel], events)
   for scan in scans { expect scan.fits(parcel) }
 
-  if odd_parcels.is_mild(events) {
+  is_tall = parcel.parts.any(part => part.height > 400.0)
+  if odd_parcels.is_mild(events, top_speed: if is_tall { safe_speed } else { 1000 }) {
     expect scans.size == 1 and unwatched.is_empty()
     if odd_parcels.is_in_view(parcel, events) { expect scans[0].measurement.largest() is not none }
   } else if scans.size != 1 {
@@ -149,6 +153,94 @@ fn check_random_parcel(seed: Int) {
 test "whatever goes wrong, an odd parcel's true size is within its bounds" {
   set_time_limit(300s)
   for seed in 0..120 { check_random_parcel(seed) }
+}
+
+// Parcels 60 to 100 mm apart. Besides the trouble anywhere, some is aimed at the gaps.
+fn random_line(edit rng: random.Rng) -> Scene {
+  var parcels = List<Parcel>(), events = [at(0.0, :speed(rng.between(300, 1100)))] + List<Event>()
+  var front = draw(edit rng, 50.0, 60.0)
+  for _ in 0..rng.between(3, 5) {
+    parcel = odd_parcels.random_parcel(edit rng, front)
+    back = parcel.back()
+    front = back + if rng.chance(0.3) { 60.0 } else { draw(edit rng, 60.0, 100.0) }
+    events += odd_parcels.random_trouble(edit rng, rng.below(3), back - 5.0, front + 5.0)
+    parcels.push(parcel)
+  }
+
+  events += odd_parcels.random_trouble(edit rng, rng.below(8), 30.0, front)
+  Scene { parcels, events }
+}
+
+// Wide runs of blind beams can hide a parcel or cut it up, so the scans needn't pair off with the
+// parcels. But each has to fit one, in order, and one with upper bounds has its parcel to itself.
+fn fit_in_order(scans: [Scan], parcels: [Parcel]) -> Bool {
+  var next = 0, is_shared = false
+  for scan in scans {
+    is_whole = scan.measurement.length.high is not none
+    if is_whole and is_shared { next += 1 }
+    next += parcels[next..].find_where(parcel => scan.fits(parcel)) else return false
+    if is_whole { next += 1 }
+    is_shared = not is_whole
+  }
+
+  true
+}
+
+// A beam that failed for good before the parcel came is named as blind, and a sound one isn't.
+// But a lamp that's switched spoils the pulse of that moment, which may cost one beam its track.
+fn Scan.names_blind_beams(self, parcel: Parcel, events: [Event]) -> Bool {
+  failures = events.filter(
+    event => event.at <= parcel.front and event.action is :beams(_, _, _, :dead | :dim)
+  )
+  var excuses = events.count(event => event.at > 0.0 and event.action is :light(_, _))
+  for (frame, blind) in [(rig.Frame.top, @blind_top), (rig.Frame.side, @blind_side)] {
+    for beam in 0..rig.beam_count {
+      if odd_parcels.is_troubled(failures, frame, beam) and not blind.has(beam) { return false }
+      if blind.has(beam) and not odd_parcels.is_troubled(events, frame, beam) { excuses -= 1 }
+    }
+  }
+
+  excuses >= 0
+}
+
+// Returns whether the line was mild, so that every parcel had to be measured.
+fn check_random_line(seed: Int) -> Bool {
+  var rng = random.new(seed)
+  Scene { parcels, events } = random_line(edit rng)
+  (scans, unwatched) = play(parcels, events)
+  expect fit_in_order(scans, parcels)
+  if unwatched.is_empty() {
+    expect scans.size == parcels.size
+    for index, scan in scans { expect scan.fits(parcels[index]) }
+  }
+
+  if not odd_parcels.is_mild(events, top_speed: safe_speed) { return false }
+
+  expect unwatched.is_empty()
+  for index, scan in scans {
+    expect scan.names_blind_beams(parcels[index], events)
+    if odd_parcels.is_in_view(parcels[index], events) {
+      expect scan.measurement.largest() is not none
+    }
+  }
+
+  true
+}
+
+test "whatever goes wrong, each parcel in a close line is within its own bounds" {
+  set_time_limit(300s)
+  var mild = 0
+  for seed in 0..100 { mild += Int(check_random_line(seed)) }
+  expect mild >= 15  // About a fifth are, and the checks on those are the strictest.
+}
+
+test "a tall parcel outruns the scan sooner, which costs it nothing but its upper bounds" {
+  parcels = [box(240.0, 700.0, 750.0), box(260.0, 700.0, 750.0, front: 350.0)]
+  speed = each(safe_speed, 1100)
+  (scans, unwatched) = play(parcels, [at(0.0, :speed(speed))])
+  expect scans.size == 2 and scans[0].fits(parcels[0]) and scans[1].fits(parcels[1])
+  expect scans.all(scan => scan.measurement.largest() is not none) == (speed == safe_speed)
+  expect unwatched.is_empty() == (speed == safe_speed)
 }
 
 test "a parcel that reaches the side frame's top beam has no upper bound on its height" {
