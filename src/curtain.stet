@@ -22,7 +22,7 @@ pub type Curtain {
 pub fn Curtain.new(frame: Frame) -> Curtain {
   Curtain {
     frame,
-    tracks: [Track(); beam_count],
+    tracks: [Track(-rig.offset(frame)); beam_count],
     clear: Beams(),
     dark: Beams(),
     history: History(),

@@ -53,3 +53,13 @@ test "beams that are dead, die or are dazzled are blind"
     == [(180, 181), (190, 190), (200, 200)]
   expect curtain.history.shadows.size == 36
 }
+
+test "a side beam that's dazzled at power-on is blind until it first reads clear"
+    with Rig = one_box([
+      Event { at: 0.0, action: :beams(:side, 50, 50, :dazzled) },
+      Event { at: 57.0, action: :beams(:side, 50, 50, :shaded) },
+    ]) {
+  var curtain = Curtain(:side), odometer = start_odometer()
+  curtain.run_to(85, edit odometer)
+  expect pairs(curtain.blind_over(Span { first: -14, last: 30 })) == [(50, 50)]
+}

@@ -26,10 +26,12 @@ pub data Stretch { span: Span, shadow: Span? }
 // A beam that's out has lost track of the belt, and shows nothing until it reads clear again.
 pub type State = clear | dark(Span) | out
 
-// The belt before power-on counts as a gap that's too long.
-pub type Track { pub readonly state: State = :out, pub readonly cleared_at: Int = -longest_gap - 1 }
+pub type Track { pub readonly state: State, pub readonly cleared_at: Int }
 
-pub fn Track.new() -> Track { Track {} }
+// The belt before the tick of power-on counts as a gap that's too long.
+pub fn Track.new(power_on: Int) -> Track {
+  Track { state: :out, cleared_at: power_on - longest_gap - 1 }
+}
 
 fn Track.has_lapsed(self, tick: Int) -> Bool {
   match @state {

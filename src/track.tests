@@ -1,6 +1,6 @@
 // Gives a beam that was clear at tick 0 these readings, and returns the stretches that it reports.
 fn replay(readings: [(Reading, Int)]) -> List<Stretch> {
-  var track = Track(), stretches = List<Stretch>()
+  var track = Track(0), stretches = List<Stretch>()
   _ = track.record(:clear, 0)
   for (reading, tick) in readings {
     if track.record(reading, tick) is some(stretch) { stretches.push(stretch) }
@@ -23,7 +23,7 @@ test "a shadow is reported when the beam comes back" {
 }
 
 test "a beam that was covered at power-on shows no shadow" {
-  var track = Track()
+  var track = Track(0)
   expect track.record(:dark, 0) is none
   expect track.record(:clear, 2) == Stretch { span: span(-41, 2), shadow: none }
 }
