@@ -5,11 +5,21 @@ const word_count = beam_count / 64
 
 pub type Beams { words: [u64; word_count] = [0; word_count] }
 
-pub fn Beams.new() -> Beams { Beams {} }
+pub fn Beams.new() -> Beams {
+  claim every beam: Beam { not result.has(beam) }
+
+  Beams {}
+}
+
 pub fn Beams.is_empty(self) -> Bool { @words.all(word => word == 0) }
 pub fn Beams.has(self, beam: Beam) -> Bool { (@words[beam / 64] >> (beam % 64)) & 1 == 1 }
 
 pub fn Beams.set(edit self, beam: Beam, is_member: Bool) {
+  claim @has(beam) == is_member
+  claim every other: Beam {
+    if other != beam { @has(other) == (old self).has(other) }
+  }
+
   bit = u64(1) << (beam % 64)
   edit word = @words[beam / 64]
   word = if is_member { word | bit } else { word & ~bit }

@@ -3,8 +3,8 @@
 // The order only decides how tight the bounds are. Whatever goes unread shows up as a gap in the
 // history, and widens them.
 import ./beams { Beams }
-import ./history { History }
-import ./pulse { Odometer }
+import ./history { History, Shadow }
+import ./pulse { Odometer, Reading }
 import ./rig { Beam, Frame, beam_count }
 import ./track { Span, Track }
 
@@ -15,26 +15,146 @@ pub type Curtain {
   clear: Beams,
   dark: Beams,
   next_to_sweep: Beam = 0,
-  pub history: History,
+  pub readonly history: History,
+  // The history is complete from this tick on.
+  kept_from: Int,
   pub readonly ever_out: Beams,
+  // Every reading since power-on, and the tick of the latest.
+  readings: ProofOnly<Readings> = proof_only(Readings()),
+  latest: ProofOnly<Int>,
+}
+  // A dead beam casts no shadow, since each one lies between two clear readings of its beam.
+  claim every shadow in @history.shadows { was_seen(shadow, @readings) }
+  claim every beam: Beam { is_current(@tracks[beam], beam, @readings, @latest) }
+  claim every beam: Beam {
+    every gap in @history.gaps[beam] { is_gap(gap, beam, @tracks[beam], @readings) }
+  }
+  // A beam accounts for all the belt up to its last clear reading.
+  claim every beam: Beam {
+    every tick in @kept_from..@tracks[beam].cleared_at {
+      is_accounted_for(@history, beam, tick, @readings)
+    }
+  }
+  // No darkness is overlooked.
+  claim every beam: Beam, tick: Int {
+    if tick >= @kept_from and @readings.has((beam, :dark, tick)) {
+      is_in_shadow(@history, beam, tick)
+        or history.has_lapse(@history.gaps[beam], Span { first: tick, last: tick })
+        or is_pending(@tracks[beam], tick, @latest)
+    }
+  }
+
+type Readings = SpecSet<(Beam, Reading, Int)>
+
+spec fn was_seen(shadow: Shadow, readings: Readings) -> Bool {
+  Shadow { beam, possible, sure } = shadow
+  possible.first <= sure.first <= sure.last <= possible.last
+    and readings.has((beam, :clear, possible.first))
+    and readings.has((beam, :dark, sure.first))
+    and readings.has((beam, :dark, sure.last))
+    and readings.has((beam, :clear, possible.last))
+}
+
+spec fn is_current(track: Track, beam: Beam, readings: Readings, latest: Int) -> Bool {
+  track.cleared_at <= latest
+    and (if track.state is :out {
+      latest - track.cleared_at > 40
+    } else {
+      readings.has((beam, :clear, track.cleared_at))
+    })
+    and (if track.state is :dark(run) {
+      track.cleared_at <= run.first <= run.last <= latest
+        and readings.has((beam, :dark, run.first))
+        and readings.has((beam, :dark, run.last))
+    })
+}
+
+// A gap runs between two clear readings, unless it's the long one that began before power-on.
+spec fn is_gap(gap: Span, beam: Beam, track: Track, readings: Readings) -> Bool {
+  gap.last <= track.cleared_at
+    and readings.has((beam, :clear, gap.last))
+    and (readings.has((beam, :clear, gap.first)) or gap.last - gap.first > 40)
+}
+
+spec fn is_shaded(history: History, beam: Beam, tick: Int) -> Bool {
+  any shadow in history.shadows {
+    shadow.beam == beam and shadow.possible.first <= tick < shadow.possible.last
+  }
+}
+
+spec fn is_in_shadow(history: History, beam: Beam, tick: Int) -> Bool {
+  any shadow in history.shadows {
+    shadow.beam == beam and shadow.sure.first <= tick <= shadow.sure.last
+  }
+}
+
+// Whether darkness at this tick has yet to be put down to a parcel or to a fault.
+spec fn is_pending(track: Track, tick: Int, latest: Int) -> Bool {
+  match track.state {
+    :clear => false
+    :dark(run) => run.first <= tick <= run.last
+    :out => track.cleared_at <= tick <= latest
+  }
+}
+
+spec fn is_accounted_for(history: History, beam: Beam, tick: Int, readings: Readings) -> Bool {
+  is_shaded(history, beam, tick)
+    or (any gap in history.gaps[beam] { gap.first <= tick < gap.last })
+    or (readings.has((beam, :clear, tick)) and readings.has((beam, :clear, tick + 1)))
+}
+
+// Whether the beam read clear on both sides of this tick, with at most 20 mm between the readings.
+spec fn was_clear_around(beam: Beam, tick: Int, readings: Readings) -> Bool {
+  any gap: Span {
+    gap.first <= tick < gap.last and is_clear_gap(gap, beam, readings)
+  }
+}
+
+spec fn is_clear_gap(gap: Span, beam: Beam, readings: Readings) -> Bool {
+  gap.last - gap.first <= 40
+    and readings.has((beam, :clear, gap.first))
+    and readings.has((beam, :clear, gap.last))
+}
+
+// Whether the odometer is at or past the latest reading.
+pub spec fn Curtain.is_behind(self, odometer: Odometer) -> Bool {
+  @latest <= odometer.ticks - rig.offset(@frame)
 }
 
 pub fn Curtain.new(frame: Frame) -> Curtain {
+  claim every odometer: Odometer {
+    if odometer.ticks >= 0 { result.is_behind(odometer) }
+  }
+
+  power_on = -rig.offset(frame)
+  unread = Track(power_on)
   Curtain {
     frame,
-    tracks: [Track(-rig.offset(frame)); beam_count],
+    tracks: [unread; beam_count],
     clear: Beams(),
     dark: Beams(),
     history: History(),
+    kept_from: unread.cleared_at,
     ever_out: Beams(),
+    latest: proof_only(power_on),
   }
 }
 
 fn Curtain.scan(edit self, beam: Beam, edit odometer: Odometer) {
+  proved require @is_behind(odometer)
+  claim @is_behind(odometer) and odometer.ticks >= old odometer.ticks
+  claim last pulse.fire(frame, pulsed, _) returned reading
+    and frame == @frame
+    and pulsed == beam
+    and @readings == (old @readings).with_key((beam, reading, odometer.ticks - rig.offset(@frame)))
+
   reading = pulse.fire(@frame, beam, edit odometer)
 
   // Both frames name a place on the belt by the tick at which it passed the top frame.
-  if @tracks[beam].record(reading, odometer.ticks - rig.offset(@frame)) is some(stretch) {
+  tick = odometer.ticks - rig.offset(@frame)
+  @readings = proof_only(@readings.with_key((beam, reading, tick)))
+  @latest = proof_only(tick)
+  if @tracks[beam].record(reading, tick) is some(stretch) {
     @history.add(beam, stretch)
     is_lapse = stretch.shadow is none and history.is_too_long(stretch.span)
     if is_lapse and stretch.span.first >= 0 { @ever_out.set(beam, true) }
@@ -49,6 +169,9 @@ fn Curtain.scan(edit self, beam: Beam, edit odometer: Odometer) {
 // Rescans the beams around each edge of the shadow, and follows any edge that has moved. Returns
 // how many it pulsed, which is each beam at most once.
 pub fn Curtain.follow_edges(edit self, edit odometer: Odometer) -> Size {
+  proved require @is_behind(odometer)
+  claim @is_behind(odometer) and odometer.ticks >= old odometer.ticks
+
   var done = Beams(), count = 0
   loop {
     var due = beams.near(@dark, @clear).without(done)
@@ -64,6 +187,9 @@ pub fn Curtain.follow_edges(edit self, edit odometer: Odometer) -> Size {
 
 // Scans the next beams in rotation, which finds new shadows and beams that have come back.
 pub fn Curtain.sweep(edit self, count: Size, edit odometer: Odometer) {
+  proved require @is_behind(odometer)
+  claim @is_behind(odometer) and odometer.ticks >= old odometer.ticks
+
   for _ in 0..count {
     beam = @next_to_sweep
     @scan(beam, edit odometer)
@@ -82,10 +208,50 @@ pub fn Curtain.is_undecided_before(self, tick: Int) -> Bool {
 
 // The beams that can't account for all of `span`, and so can't show that any of it is empty.
 pub fn Curtain.blind_over(self, span: Span) -> Beams {
+  require span.first >= @kept_from
+
+  claim every beam: Beam {
+    result.has(beam)
+      == (@tracks[beam].cleared_at <= span.last or history.has_lapse(@history.gaps[beam], span))
+  }
+
+  // Any other beam really did watch each tick. It either has a shadow there or read clear.
+  claim every beam: Beam {
+    result.has(beam) or every tick in span.first..=span.last {
+      is_shaded(@history, beam, tick) or was_clear_around(beam, tick, @readings)
+    }
+  }
+
+  // And wherever it read dark, it has a shadow.
+  claim every beam: Beam {
+    result.has(beam) or every tick in span.first..=span.last {
+      if @readings.has((beam, :dark, tick)) { is_in_shadow(@history, beam, tick) }
+    }
+  }
+
+  prove every beam: Beam, tick: Int {
+    if span.first <= tick <= span.last
+        and span.last < @tracks[beam].cleared_at
+        and not history.has_lapse(@history.gaps[beam], span)
+        and not is_shaded(@history, beam, tick) {
+      was_clear_around(beam, tick, @readings)
+    }
+  } by {
+    around = @history.gaps[beam].first_where(gap => gap.first <= tick < gap.last)
+      else Span { first: tick, last: tick + 1 }
+    prove is_clear_gap(around, beam, @readings)
+  }
+
   var blind = @history.lapsed_over(span)
   for beam, each in @tracks {
     if each.cleared_at <= span.last { blind.set(beam, true) }
   }
 
   blind
+}
+
+// Drops everything that ended before `tick`.
+pub fn Curtain.forget_before(edit self, tick: Int) {
+  @history.forget_before(tick)
+  @kept_from = max(@kept_from, tick)
 }

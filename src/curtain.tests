@@ -63,3 +63,15 @@ test "a side beam that's dazzled at power-on is blind until it first reads clear
   curtain.run_to(85, edit odometer)
   expect pairs(curtain.blind_over(Span { first: -14, last: 30 })) == [(50, 50)]
 }
+
+test "a beam that lost track is blind for as long as that's remembered"
+    with Rig = one_box([
+      Event { at: 20.0, action: :beams(:top, 9, 9, :dazzled) },
+      Event { at: 50.0, action: :beams(:top, 9, 9, :shaded) },
+    ]) {
+  var curtain = Curtain(:top), odometer = start_odometer()
+  curtain.run_to(160, edit odometer)
+  curtain.forget_before(90)
+  expect pairs(curtain.blind_over(Span { first: 90, last: 270 })) == [(9, 9)]
+  expect pairs(curtain.blind_over(Span { first: 120, last: 270 })).is_empty()
+}

@@ -14,10 +14,24 @@ pub data Shadow { beam: Beam, possible: Span, sure: Span }
 
 pub type History {
   // For each beam, the stretches between clear readings that held no shadow, in order.
-  gaps: List<List<Span>> = List.filled(beam_count, List<Span>()),
+  pub readonly gaps: List<List<Span>> = List.filled(beam_count, List<Span>()),
   pub readonly shadows: List<Shadow> = [],
   // The belt that each parcel's shadows surely cover, in order.
   pub readonly groups: List<Span> = [],
+}
+  claim @gaps.size == beam_count and every gaps in @gaps { is_in_order(gaps) }
+
+spec fn is_in_order(gaps: [Span]) -> Bool {
+  every j in 0..gaps.size {
+    gaps[j].first <= gaps[j].last and every i in 0..j { gaps[i].last <= gaps[j].first }
+  }
+}
+
+// Whether more than 20 mm of belt passed unread, somewhere in `span`.
+pub spec fn has_lapse(gaps: [Span], span: Span) -> Bool {
+  any gap in gaps {
+    gap.first <= span.last and span.first <= gap.last and gap.last - gap.first > 40
+  }
 }
 
 pub fn History.new() -> History { History {} }
@@ -28,6 +42,26 @@ fn ticks_in(span: Span) -> Int { span.last - span.first + 1 }
 pub fn is_too_long(gap: Span) -> Bool { gap.last - gap.first > longest_gap }
 
 pub fn History.add(edit self, beam: Beam, stretch: Stretch) {
+  proved require stretch.span.first <= stretch.span.last
+  proved require every gap in @gaps[beam] { gap.last <= stretch.span.first }
+
+  // Nothing is lost but a gap of two ticks at most, and nothing is made up.
+  claim if stretch.shadow is some(sure) {
+    @shadows == old @shadows + [Shadow { beam, possible: stretch.span, sure }]
+  } else {
+    @shadows == old @shadows
+  }
+
+  claim if stretch.shadow is none and stretch.span.last - stretch.span.first > 1 {
+    @gaps[beam] == (old @gaps)[beam] + [stretch.span]
+  } else {
+    @gaps[beam] == (old @gaps)[beam]
+  }
+
+  claim every other: Beam {
+    if other != beam { @gaps[other] == (old @gaps)[other] }
+  }
+
   if stretch.shadow is some(sure) {
     @shadows.push(Shadow { beam, possible: stretch.span, sure })
     @add_to_group(sure)
@@ -46,6 +80,12 @@ fn History.add_to_group(edit self, sure: Span) {
 }
 
 fn History.gaps_over(self, beam: Beam, span: Span) -> [Span] {
+  claim every gap in @gaps[beam] {
+    if gap.overlaps(span) { result.has(gap) }
+  }
+
+  claim every gap in result { gap.overlaps(span) and @gaps[beam].has(gap) }
+
   start = @gaps[beam].partition_point(gap => gap.last < span.first)
   end = @gaps[beam].partition_point(gap => gap.first <= span.last)
   @gaps[beam][start..end]
@@ -53,6 +93,14 @@ fn History.gaps_over(self, beam: Beam, span: Span) -> [Span] {
 
 // The most belt, in ticks, that passed between two clear readings of a beam anywhere in `span`.
 pub fn History.widest_gap(self, beam: Beam, span: Span) -> Int {
+  claim result >= 2
+  claim every gap in @gaps[beam] {
+    if gap.overlaps(span) { result > gap.last - gap.first }
+  }
+
+  claim result == 2
+    or any gap in @gaps[beam] { gap.overlaps(span) and result == gap.last - gap.first + 1 }
+
   var widest = unrecorded_gap
   for gap in @gaps_over(beam, span) { widest = max(widest, ticks_in(gap)) }
   widest
@@ -60,6 +108,8 @@ pub fn History.widest_gap(self, beam: Beam, span: Span) -> Int {
 
 // The beams that lost track of the belt somewhere in `span`, and have come back since.
 pub fn History.lapsed_over(self, span: Span) -> Beams {
+  claim every beam: Beam { result.has(beam) == has_lapse(@gaps[beam], span) }
+
   var lapsed = Beams()
   for beam in 0..beam_count {
     lapsed.set(beam, @gaps_over(beam, span).any(gap => is_too_long(gap)))
@@ -70,6 +120,14 @@ pub fn History.lapsed_over(self, span: Span) -> Beams {
 
 // Drops everything that ended before `tick`.
 pub fn History.forget_before(edit self, tick: Int) {
+  claim every beam: Beam {
+    (every gap in (old @gaps)[beam] {
+      if gap.last >= tick { @gaps[beam].has(gap) }
+    }) and (every gap in @gaps[beam] { (old @gaps)[beam].has(gap) })
+  }
+
+  claim @shadows == (old @shadows).filter(shadow => shadow.possible.last >= tick)
+
   for edit gaps in @gaps {
     gaps.remove_range(0, gaps.partition_point(gap => gap.last < tick))
   }

@@ -52,6 +52,8 @@ fn Odometer.update(edit self, count: u16) {
 
 // Pulses a beam, and leaves the odometer at the tick in which the emitter was on.
 pub fn fire(frame: Frame, beam: Beam, edit odometer: Odometer) -> Reading {
+  claim odometer.ticks >= old odometer.ticks
+
   before = Rig.sample(frame, beam, false)
   lit = Rig.sample(frame, beam, true)
   odometer.update(Rig.encoder())

@@ -19,6 +19,7 @@ const margin = longest_gap + 1 + widest_opening / 2
 pub data Scan { measurement: Measurement, blind_top: Beams, blind_side: Beams }
 
 type Sizer { odometer: Odometer, top: Curtain, side: Curtain }
+  claim @top.is_behind(@odometer) and @side.is_behind(@odometer)
 
 fn Sizer.new() -> Sizer {
   Sizer { odometer: Odometer(Rig.encoder()), top: Curtain(:top), side: Curtain(:side) }
@@ -53,8 +54,8 @@ fn Sizer.settle(edit self) -> Scan? {
 }
 
 fn Sizer.forget_before(edit self, tick: Int) {
-  @top.history.forget_before(tick)
-  @side.history.forget_before(tick)
+  @top.forget_before(tick)
+  @side.forget_before(tick)
 }
 
 // Scans until the last parcel has been measured, and passes each one to `report` in turn.

@@ -14,7 +14,13 @@ pub const longest_shadow = 3000 * ticks_per_mm
 // Ticks of the belt, with both ends included.
 pub data Span { first: Int, last: Int }
 
-pub fn Span.overlaps(self, other: Span) -> Bool { @first <= other.last and other.first <= @last }
+pub fn Span.overlaps(self, other: Span) -> Bool {
+  claim if @first <= @last and other.first <= other.last {
+    result == (max(@first, other.first) <= min(@last, other.last))
+  }
+
+  @first <= other.last and other.first <= @last
+}
 
 pub fn Span.joined(self, other: Span) -> Span {
   Span { first: min(@first, other.first), last: max(@last, other.last) }
@@ -58,6 +64,16 @@ pub fn Track.record(edit self, reading: Reading, tick: Int) -> Stretch? {
   claim if result is some(stretch) {
     stretch.span == Span { first: old @cleared_at, last: tick }
       and (if stretch.shadow is some(run) { old @state == :dark(run) })
+  }
+
+  // A beam keeps track through gaps of up to 20 mm and shadows of up to 3 m, and reports each one.
+  claim if old @state == :clear and reading == :dark and tick - old @cleared_at <= 40 {
+    @state is :dark(_)
+  }
+
+  claim if old @state is :dark(run) {
+    (@state is :dark(_) or (result is some(stretch) and stretch.shadow == run))
+      == (tick - run.last <= 40 and tick - run.first <= 6000)
   }
 
   if @has_lapsed(tick) { @state = :out }
