@@ -4,10 +4,39 @@ part proofs/hull
 // A point, or a direction.
 pub data Point { x: Int, y: Int }
 
-pub fn Point.dot(self, other: Point) -> Int { @x * other.x + @y * other.y }
+pub fn Point.dot(self, other: Point) -> Int {
+  claim result == progress(self, other.direction())
+
+  @x * other.x + @y * other.y
+}
+
 pub fn Point.minus(self, other: Point) -> Point { Point { x: @x - other.x, y: @y - other.y } }
 pub fn Point.turned_left(self) -> Point { Point { x: -@y, y: @x } }
 pub fn Point.norm(self) -> F64 { F64(@dot(self)).sqrt() }
+
+// A direction for claims, whose numbers can't overflow. It may have any length.
+pub spec data Direction { x: Int, y: Int }
+
+pub spec fn Point.direction(self) -> Direction { Direction { x: @x, y: @y } }
+pub spec fn Direction.left(self) -> Direction { Direction { x: -@y, y: @x } }
+pub spec fn Direction.dot(self, other: Direction) -> Int { @x * other.x + @y * other.y }
+pub spec fn Direction.cross(self, other: Direction) -> Int { @x * other.y - @y * other.x }
+
+// How far a point lies in a direction, times that direction's length.
+pub spec fn progress(point: Point, toward: Direction) -> Int {
+  opaque
+  point.x * toward.x + point.y * toward.y
+}
+
+// The same, for the farthest of some points.
+pub spec fn reach(points: [Point], toward: Direction) -> Int {
+  claim every point in points { progress(point, toward) <= result }
+  claim points.is_empty() or any point in points { progress(point, toward) == result }
+
+  last = points.last() else return 0
+  if points.size == 1 { return progress(last, toward) }
+  max(reach(points[..points.size - 1], toward), progress(last, toward))
+}
 
 // Positive if c is to the left of the line from a to b, and zero if it's on that line.
 pub spec fn turn(a: Point, b: Point, c: Point) -> Int {
@@ -91,6 +120,13 @@ pub fn Hull.of(take points: List<Point>) -> Hull? {
       and (every corner in hull.corners { (old points).has(corner) })
   }
 
+  // So in every direction, it reaches just as far as the points do.
+  claim every toward: Direction {
+    result is not some(hull) or reach(hull.corners, toward) == reach(old points, toward)
+  } by {
+    if result is some(hull) { reaches_as_far(hull.corners, old points, toward) }
+  }
+
   points.sort_by(point => (point.x, point.y))
   points.dedup()
   if points.is_empty() { return none }
@@ -106,4 +142,28 @@ pub fn Hull.of(take points: List<Point>) -> Hull? {
 
 pub fn Hull.index_after(self, index: Size) -> Size {
   if index + 1 < @corners.size { index + 1 } else { 0 }
+}
+
+// Goes counterclockwise from a corner to the one that's farthest in a direction. The corner at
+// `start` has to be the farthest in one that's less than half a turn before it.
+pub inline fn Hull.climb(self, start: Size, toward: Point, earlier: ProofOnly<Direction>) -> Size {
+  proved require start < @corners.size
+    and progress(@corners[start], earlier) == reach(@corners, earlier)
+  proved require earlier == toward.direction() or earlier.cross(toward.direction()) > 0
+  claim result < @corners.size
+  claim progress(@corners[result], toward.direction()) == reach(@corners, toward.direction())
+
+  var at = start
+  while @corners[@index_after(at)].dot(toward) > @corners[at].dot(toward) {
+    invariant at < @corners.size
+    invariant at == start
+      or progress(@corners[previous(@corners, at)], toward.direction())
+        <= progress(@corners[at], toward.direction())
+
+    at = @index_after(at)
+  }
+
+  proof if at == start { stays_a_peak(@corners, at, earlier, toward.direction()) }
+  proof peak_is_farthest(@corners, at, toward.direction())
+  at
 }

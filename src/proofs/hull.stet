@@ -196,3 +196,106 @@ proof fn chains_join(lower: [Point], upper: [Point], rising: [Point], falling: [
     chains_meet(upper, lower, false)
   }
 }
+
+spec fn previous(corners: [Point], index: Int) -> Int {
+  if index > 0 { index - 1 } else { corners.size - 1 }
+}
+
+// Whether a corner is at least as far in a direction as both of its neighbors.
+spec fn is_peak(corners: [Point], at: Int, toward: Direction) -> Bool {
+  0 <= at < corners.size
+    and progress(corners[previous(corners, at)], toward) <= progress(corners[at], toward)
+    and progress(corners[next(corners, at)], toward) <= progress(corners[at], toward)
+}
+
+proof fn wedge_is_behind_tip(a: Point, tip: Point, b: Point, point: Point, toward: Direction) {
+  require turn(a, tip, b) > 0, turn(a, tip, point) >= 0, turn(tip, b, point) >= 0
+  require progress(a, toward) <= progress(tip, toward), progress(b, toward) <= progress(tip, toward)
+  claim progress(point, toward) <= progress(tip, toward)
+
+  top = progress(tip, toward)
+  prove turn(a, tip, b) * (top - progress(point, toward))
+    == turn(tip, b, point) * (top - progress(a, toward))
+      + turn(a, tip, point) * (top - progress(b, toward))
+}
+
+proof fn segment_is_behind_end(a: Point, b: Point, point: Point, toward: Direction) {
+  require not precedes(point, a), not precedes(b, point)
+  require turn(a, b, point) >= 0, turn(b, a, point) >= 0
+  claim progress(point, toward) <= max(progress(a, toward), progress(b, toward))
+
+  (on_a, on_b, here) = (progress(a, toward), progress(b, toward), progress(point, toward))
+  prove turn(a, b, point) == 0
+  if a.x < b.x {
+    prove (b.x - point.x) * (on_a - here) + (point.x - a.x) * (on_b - here)
+      == -turn(a, b, point) * toward.y
+  } else {
+    prove (b.y - point.y) * (on_a - here) + (point.y - a.y) * (on_b - here)
+      == turn(a, b, point) * toward.x
+  }
+}
+
+proof fn is_behind_peak(corners: [Point], at: Int, point: Point, toward: Direction) {
+  require is_convex(corners), is_peak(corners, at, toward), encloses(corners, point)
+  claim progress(point, toward) <= progress(corners[at], toward)
+
+  before = previous(corners, at)
+  if corners.size >= 3 {
+    prove next(corners, before) == at
+    wedge_is_behind_tip(corners[before], corners[at], corners[next(corners, at)], point, toward)
+  } else {
+    segment_is_behind_end(corners[0], corners[corners.size - 1], point, toward)
+  }
+}
+
+proof fn peak_is_farthest(corners: [Point], at: Int, toward: Direction) {
+  require is_convex(corners), is_peak(corners, at, toward)
+  claim progress(corners[at], toward) == reach(corners, toward)
+
+  prove every corner in corners { progress(corner, toward) <= progress(corners[at], toward) } by {
+    is_behind_peak(corners, at, corner, toward)
+  }
+}
+
+proof fn reaches_as_far(corners: [Point], points: [Point], toward: Direction) {
+  require is_convex(corners), corners.size > 0
+  require every point in points { encloses(corners, point) }
+  require every corner in corners { points.has(corner) }
+  claim reach(corners, toward) == reach(points, toward)
+
+  at = corners.find_where(corner => progress(corner, toward) == reach(corners, toward)) else 0
+  prove every point in points { progress(point, toward) <= progress(corners[at], toward) } by {
+    is_behind_peak(corners, at, point, toward)
+  }
+}
+
+proof fn tip_stays_ahead(a: Point, tip: Point, b: Point, earlier: Direction, toward: Direction) {
+  require turn(a, tip, b) > 0, earlier.cross(toward) > 0
+  require progress(a, earlier) <= progress(tip, earlier),
+    progress(b, earlier) <= progress(tip, earlier)
+  require progress(b, toward) <= progress(tip, toward)
+  claim progress(a, toward) <= progress(tip, toward)
+
+  prove (progress(tip, earlier) - progress(a, earlier)) * (
+    progress(b, toward) - progress(tip, toward)
+  )
+      - (progress(tip, toward) - progress(a, toward)) * (
+        progress(b, earlier) - progress(tip, earlier)
+      )
+    == turn(a, tip, b) * earlier.cross(toward)
+}
+
+// After less than half a turn to the left, a jaw never has to move backward.
+proof fn stays_a_peak(corners: [Point], at: Int, earlier: Direction, toward: Direction) {
+  require is_convex(corners), 0 <= at < corners.size
+  require progress(corners[at], earlier) == reach(corners, earlier)
+  require earlier == toward or earlier.cross(toward) > 0
+  require progress(corners[next(corners, at)], toward) <= progress(corners[at], toward)
+  claim is_peak(corners, at, toward)
+
+  before = previous(corners, at)
+  if corners.size >= 3 and earlier != toward {
+    prove next(corners, before) == at
+    tip_stays_ahead(corners[before], corners[at], corners[next(corners, at)], earlier, toward)
+  }
+}
