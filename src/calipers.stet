@@ -1,5 +1,8 @@
 // Rotating calipers, which find the smallest rectangle around a hull.
+part proofs/calipers
+
 import ./hull { Direction, Hull, Point, progress, reach }
+import ./proofs/floats
 
 pub data Rectangle { along: F64, across: F64 }
 
@@ -120,14 +123,165 @@ pub fn smallest_rectangle(around: Hull) -> Rectangle {
 pub data Interval { low: F64, high: F64 }
 pub data Sides { length: Interval, width: Interval }
 
+// Rounding may leave the upper end short by a millionth.
+pub spec fn Interval.holds(self, value: F64) -> Bool { @low <= value and value - 1e-6 <= @high }
+
+pub spec fn Sides.hold(self, truth: Rectangle) -> Bool {
+  @length.holds(max(truth.along, truth.across)) and @width.holds(min(truth.along, truth.across))
+}
+
+spec fn Sides.are_numbers(self) -> Bool {
+  @length.low >= 0.0 and @length.high >= 0.0 and @width.low >= 0.0 and @width.high >= 0.0
+}
+
 fn Interval.widen(edit self, low: F64, high: F64) {
-  (@low, @high) = (min(@low, low), max(@high, high))
+  if low < @low { @low = low }
+  if high > @high { @high = high }
 }
 
 // Directions are tried so close together that no side changes by more than `slack` between one of
 // them and the directions that it stands for.
 const steps_per_unit = 4
 const slack = 1.0 / F64(steps_per_unit)
+
+spec fn tried(step: Int, steps: Int) -> Direction { Direction { x: steps - step, y: step } }
+
+pub spec fn Rectangle.covers(self, other: Rectangle) -> Bool {
+  @along >= other.along and @across >= other.across
+}
+
+// Whether `truth` is one of the rectangles that this direction stands for.
+spec fn is_near(
+  truth: Rectangle,
+  inner: [Point],
+  widest: [Point],
+  most_area: F64?,
+  along: Direction,
+) -> Bool {
+  is_between(truth, fitted(inner, along), fitted(widest, along), most_area)
+}
+
+spec fn is_between(truth: Rectangle, small: Rectangle, large: Rectangle, most_area: F64?) -> Bool {
+  0.0 <= truth.along
+    and small.along - slack <= truth.along
+    and 0.0 <= truth.across
+    and small.across - slack <= truth.across
+    and if most_area is some(area) {
+      truth.along <= large.along + slack
+        and truth.across <= large.across + slack
+        and 0.0 <= large.along <= 1e5
+        and 0.0 <= large.across <= 1e5
+        and truth.area() <= area <= 1e10
+    }
+}
+
+// The most that one side can be, if the other is at least `other`.
+fn longest_side(limit: F64, most_area: F64, other: F64) -> F64 {
+  claim every side: F64, across: F64 {
+    if 0.0 <= side <= limit <= 2e5
+        and 0.0 <= other <= across <= 2e5
+        and side * across <= most_area <= 1e10 {
+      side - 1e-6 <= result
+    }
+  }
+
+  if other > 1e-9 { min(limit, most_area / other) } else { limit }
+}
+
+// Takes in every rectangle from `small` to `large`, give or take the slack, that isn't too big.
+fn Sides.admit(edit self, small: Rectangle, large: Rectangle, most_area: F64?) {
+  proved require @are_numbers()
+  claim @are_numbers()
+  claim every truth: Rectangle {
+    if (old self).hold(truth) or is_between(truth, small, large, most_area) { @hold(truth) }
+  }
+
+  least = Rectangle { along: max(small.along - slack, 0.0), across: max(small.across - slack, 0.0) }
+  most = if most_area is some(area) {
+    if least.area() > area { return }
+    Rectangle {
+      along: longest_side(large.along + slack, area, least.across),
+      across: longest_side(large.across + slack, area, least.along),
+    }
+  } else {
+    Rectangle { along: F64.infinity(), across: F64.infinity() }
+  }
+
+  @length.widen(least.length(), most.length())
+  @width.widen(least.width(), most.width())
+}
+
+// Turns calipers on both hulls through a quarter of a turn.
+fn sweep(inner: Hull, widest: Hull, most_area: F64?, steps: Int) -> Sides {
+  require steps > 0
+
+  claim every truth: Rectangle, step: Size {
+    if step <= steps
+        and is_near(truth, inner.corners, widest.corners, most_area, tried(step, steps)) {
+      result.hold(truth)
+    }
+  }
+
+  start = Point { x: steps, y: 0 }
+  nothing = Interval { low: F64.infinity(), high: 0.0 }
+  var on_inner = Calipers(inner, start), on_widest = Calipers(widest, start)
+  var sides = Sides { length: nothing, width: nothing }
+  for step in 0..steps + 1 {
+    invariant on_inner.hull == inner and on_inner.direction == tried(max(step - 1, 0), steps)
+    invariant on_widest.hull == widest and on_widest.direction == on_inner.direction
+    invariant sides.are_numbers()
+    invariant every truth: Rectangle, done: Size {
+      if done < step
+          and is_near(truth, inner.corners, widest.corners, most_area, tried(done, steps)) {
+        sides.hold(truth)
+      }
+    }
+
+    direction = Point { x: steps - step, y: step }
+    sides.admit(on_inner.turn_to(direction), on_widest.turn_to(direction), most_area)
+  }
+
+  sides
+}
+
+// The claims cover directions to about a millionth of a radian, and outlines of up to 10 m.
+pub spec fn is_usable(direction: Direction) -> Bool {
+  direction.x.abs() <= 1_000_000
+    and direction.y.abs() <= 1_000_000
+    and (direction.x != 0 or direction.y != 0)
+}
+
+pub spec fn is_within_10_m(points: [Point]) -> Bool {
+  points.size > 0
+    and extent(points, Direction { x: 1, y: 0 }) <= 20_000
+    and extent(points, Direction { x: 0, y: 1 }) <= 20_000
+}
+
+// What's true of the smallest rectangle around any shape whose hull holds the inner points. One
+// of a rectangle's four sides always points between east and north, and `along` is that one.
+pub spec fn fits_around(truth: Rectangle, along: Direction, inner: [Point]) -> Bool {
+  is_within_10_m(inner)
+    and is_usable(along)
+    and along.x >= 0
+    and along.y >= 0
+    and truth.covers(fitted(inner, along))
+}
+
+// And what's true of it if the shape lies within the hull of the outer points.
+pub spec fn fits_within(truth: Rectangle, along: Direction, outer: [Point]) -> Bool {
+  is_within_10_m(outer) and fitted(outer, along).covers(truth) and every other: Direction {
+    if is_usable(other) { truth.area() <= fitted(outer, other).area() }
+  }
+}
+
+// No two points in the rectangle are farther apart.
+fn Rectangle.most_diameter(self) -> Size {
+  claim if 0.0 <= @along <= 40_001.0 and 0.0 <= @across <= 40_001.0 {
+    result <= 90_000 and @along + @across <= F64(result)
+  }
+
+  (@along + @across).ceil().to_int() else panic("a hull is finite")
+}
 
 // Bounds the sides of the smallest rectangle around any shape whose hull holds `inner` and lies
 // within `outer`. With no `outer`, the shape may be of any size.
@@ -136,45 +290,43 @@ const slack = 1.0 / F64(steps_per_unit)
 // way and has a shorter side. So this covers every direction in which the shape's could lie: those
 // in which `inner` needs no more area than `outer` does at its best.
 pub fn bound_sides(inner: Hull, outer: Hull?) -> Sides {
-  require outer is not some(hull) or hull.corners.size >= 3
+  require outer is not some(around) or around.corners.size >= 3
 
-  widest = outer else inner
-  around = smallest_rectangle(widest)
-  most_area = if outer is none { F64.infinity() } else { around.area() }
-
-  // No direction is more than 1 / steps radians from one of those that are tried.
-  diameter: Size = (around.along + around.across).ceil().to_int() else panic("a hull is finite")
-  steps = steps_per_unit * (diameter + 1)
-
-  start = Point { x: steps, y: 0 }
-  var on_inner = Calipers(inner, start), on_widest = Calipers(widest, start)
-  var length = Interval { low: F64.infinity(), high: 0.0 }, width = length
-  for step in 0..steps + 1 {
-    invariant on_inner.direction == Direction { x: steps - max(step - 1, 0), y: max(step - 1, 0) }
-    invariant on_widest.direction == on_inner.direction
-
-    direction = Point { x: steps - step, y: step }
-    small = on_inner.turn_to(direction)
-    large = on_widest.turn_to(direction)
-    least = Rectangle {
-      along: max(small.along - slack, 0.0),
-      across: max(small.across - slack, 0.0),
+  claim every truth: Rectangle, along: Direction {
+    if fits_around(truth, along, inner.corners)
+        and (outer is not some(around) or fits_within(truth, along, around.corners)) {
+      result.hold(truth)
     }
-
-    if least.area() > most_area { continue }
-
-    most = if outer is none {
-      Rectangle { along: F64.infinity(), across: F64.infinity() }
-    } else {
-      Rectangle {
-        along: min(large.along + slack, most_area / least.across),
-        across: min(large.across + slack, most_area / least.along),
-      }
-    }
-
-    length.widen(least.length(), most.length())
-    width.widen(least.width(), most.width())
   }
 
-  Sides { length, width }
+  widest = outer else inner
+  smallest = smallest_rectangle(widest)
+  most_area: F64? = if outer is none { none } else { smallest.area() }
+
+  // No direction is more than 1 / steps radians from one of those that are tried.
+  diameter = smallest.most_diameter()
+  steps = steps_per_unit * (diameter + 1)
+  sides = sweep(inner, widest, most_area, steps)
+  prove every truth: Rectangle, along: Direction {
+    if fits_around(truth, along, inner.corners)
+        and (outer is none or fits_within(truth, along, widest.corners)) {
+      sides.hold(truth)
+    }
+  } by {
+    axis = axis_of(smallest, widest.corners)
+    rectangle_is_limited(smallest, widest.corners, axis)
+    prove if outer is not none { truth.area() <= smallest.area() }
+    nearest_step_stands_for(
+      truth, along, inner.corners, widest.corners, most_area, axis, diameter, steps,
+    )
+    prove is_near(
+      truth,
+      inner.corners,
+      widest.corners,
+      most_area,
+      tried(nearest_step(along, steps), steps),
+    )
+  }
+
+  sides
 }
