@@ -130,7 +130,11 @@ pub spec fn Sides.hold(self, truth: Rectangle) -> Bool {
   @length.holds(max(truth.along, truth.across)) and @width.holds(min(truth.along, truth.across))
 }
 
-spec fn Sides.are_numbers(self) -> Bool {
+pub spec fn Sides.has_no_limit(self) -> Bool {
+  @length.high == F64.infinity() and @width.high == F64.infinity()
+}
+
+pub spec fn Sides.are_numbers(self) -> Bool {
   @length.low >= 0.0 and @length.high >= 0.0 and @width.low >= 0.0 and @width.high >= 0.0
 }
 
@@ -191,7 +195,7 @@ fn longest_side(limit: F64, most_area: F64, other: F64) -> F64 {
 // Takes in every rectangle from `small` to `large`, give or take the slack, that isn't too big.
 fn Sides.admit(edit self, small: Rectangle, large: Rectangle, most_area: F64?) {
   proved require @are_numbers()
-  claim @are_numbers()
+  claim @are_numbers() and (if most_area is none { @has_no_limit() })
   claim every truth: Rectangle {
     if (old self).hold(truth) or is_between(truth, small, large, most_area) { @hold(truth) }
   }
@@ -222,6 +226,8 @@ fn sweep(inner: Hull, widest: Hull, most_area: F64?, steps: Int) -> Sides {
     }
   }
 
+  claim result.are_numbers() and (if most_area is none { result.has_no_limit() })
+
   start = Point { x: steps, y: 0 }
   nothing = Interval { low: F64.infinity(), high: 0.0 }
   var on_inner = Calipers(inner, start), on_widest = Calipers(widest, start)
@@ -229,7 +235,7 @@ fn sweep(inner: Hull, widest: Hull, most_area: F64?, steps: Int) -> Sides {
   for step in 0..steps + 1 {
     invariant on_inner.hull == inner and on_inner.direction == tried(max(step - 1, 0), steps)
     invariant on_widest.hull == widest and on_widest.direction == on_inner.direction
-    invariant sides.are_numbers()
+    invariant sides.are_numbers() and (if most_area is none and step > 0 { sides.has_no_limit() })
     invariant every truth: Rectangle, done: Size {
       if done < step
           and is_near(truth, inner.corners, widest.corners, most_area, tried(done, steps)) {
@@ -298,6 +304,8 @@ pub fn bound_sides(inner: Hull, outer: Hull?) -> Sides {
       result.hold(truth)
     }
   }
+
+  claim result.are_numbers() and (if outer is none { result.has_no_limit() })
 
   widest = outer else inner
   smallest = smallest_rectangle(widest)

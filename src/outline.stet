@@ -5,9 +5,9 @@
 // and have no corner sharper than a right angle. Such a corner reaches into an opening by at most
 // half of the opening's width, whether that's between two beams or between two readings of one.
 import ./beams { Beams }
-import ./calipers { Interval }
+import ./calipers { Interval, Rectangle, fits_around, fits_within }
 import ./history { History, Shadow }
-import ./hull { Hull, Point }
+import ./hull { Direction, Hull, Point, progress, reach }
 import ./rig { Beam, beam_count, beam_pitch, position, ticks_per_mm }
 import ./size { Bounds, Measurement, Millimeters }
 import ./track { Span }
@@ -93,28 +93,88 @@ fn View.outer_points(self, shadows: [Shadow]) -> List<Point>? {
   points
 }
 
-// Rounds outward, to whole millimeters.
-fn to_bounds(ticks: Interval) -> Bounds {
-  (low, high) = (ticks.low / F64(ticks_per_mm), ticks.high / F64(ticks_per_mm))
-  Bounds {
-    low: whole(low.floor()),
-    high: if high == F64.infinity() { none } else { whole(high.ceil()) },
-  }
+// Whether a side of this many ticks is within the bounds, but for a rounding of 5 nanometers.
+spec fn holds(bounds: Bounds, ticks: F64) -> Bool {
+  2.0 * F64(bounds.low) - 1e-5 <= ticks
+    and (bounds.high is not some(high) or ticks <= 2.0 * F64(high) + 1e-5)
 }
 
 fn whole(mm: F64) -> Millimeters { mm.to_int() else panic("a side is finite") }
 
-// Returns the length and the width of the smallest rectangle around the footprint.
-fn footprint(top: View) -> (Bounds, Bounds) {
-  shadows = top.shadows()
+fn round_down(ticks: F64) -> Millimeters {
+  claim if 0.0 <= ticks <= 1e6 { ticks - 2.00001 <= 2.0 * F64(result) <= ticks + 1e-6 }
 
-  // If no place is sure, any single point serves, since it has no size in any direction.
-  inner = Hull.of(inner_points(shadows))
-    else Hull.of([Point { x: 0, y: 0 }])
-    else panic("one point has a hull")
-  outer = if top.outer_points(shadows) is some(points) { Hull.of(points) } else { none }
-  sides = calipers.bound_sides(inner, outer)
+  whole((ticks / F64(ticks_per_mm)).floor())
+}
+
+fn round_up(ticks: F64) -> Millimeters {
+  claim if 0.0 <= ticks <= 1e6 { ticks - 1e-6 <= 2.0 * F64(result) <= ticks + 2.00001 }
+
+  whole((ticks / F64(ticks_per_mm)).ceil())
+}
+
+// Rounds outward, to whole millimeters.
+fn to_bounds(ticks: Interval) -> Bounds {
+  claim every side: F64 {
+    if ticks.holds(side) and side <= 1e6 and ticks.low >= 0.0 and ticks.high >= 0.0 {
+      holds(result, side)
+    }
+  }
+
+  claim (result.high is none) == (ticks.high == F64.infinity())
+
+  high: Millimeters? = if ticks.high == F64.infinity() { none } else { round_up(ticks.high) }
+  Bounds { low: round_down(ticks.low), high }
+}
+
+// If no place is sure, any single point serves, since it has no size in any direction.
+fn View.inner_outline(self) -> List<Point> {
+  points = inner_points(@shadows())
+  if points.is_empty() { [Point { x: 0, y: 0 }] } else { points }
+}
+
+// Whether this could be the smallest rectangle around a shape that's between two outlines.
+spec fn fits_between(
+  truth: Rectangle,
+  along: Direction,
+  inner: [Point],
+  outer: List<Point>?,
+) -> Bool {
+  fits_around(truth, along, inner)
+    and 0.0 <= truth.along <= 1e6
+    and 0.0 <= truth.across <= 1e6
+    and (outer is not some(points) or fits_within(truth, along, points))
+}
+
+spec fn holds_sides(length: Bounds, width: Bounds, truth: Rectangle) -> Bool {
+  holds(length, max(truth.along, truth.across)) and holds(width, min(truth.along, truth.across))
+}
+
+// Returns the length and the width of the smallest rectangle around a shape between two outlines.
+fn footprint_between(inner: [Point], outer: List<Point>?) -> (Bounds, Bounds) {
+  claim every truth: Rectangle, along: Direction {
+    if fits_between(truth, along, inner, outer) { holds_sides(result.0, result.1, truth) }
+  }
+
+  claim if outer is none { result.0.high is none and result.1.high is none }
+
+  inner_hull = Hull.of(inner) else panic("the inner outline has a point")
+  outer_hull = if outer is some(points) { Hull.of(points) } else { none }
+  sides = calipers.bound_sides(inner_hull, outer_hull)
+  prove every truth: Rectangle, along: Direction {
+    if fits_between(truth, along, inner, outer) { sides.hold(truth) }
+  } by {
+    calipers.hull_fits_alike(truth, along, inner, inner_hull.corners)
+    if outer is some(points) and outer_hull is some(around) {
+      calipers.hull_fits_alike(truth, along, points, around.corners)
+    }
+  }
+
   (to_bounds(sides.length), to_bounds(sides.width))
+}
+
+fn footprint(top: View) -> (Bounds, Bounds) {
+  footprint_between(top.inner_outline(), top.outer_points(top.shadows()))
 }
 
 // A parcel lies on the belt, so its height is that of its top, even if it's under every beam.

@@ -285,3 +285,18 @@ proof fn rectangle_is_limited(rectangle: Rectangle, corners: [Point], axis: Dire
   breadth_is_limited(corners, axis)
   breadth_is_limited(corners, axis.left())
 }
+
+// A rectangle can't tell some points from their hull.
+pub proof fn hull_fits_alike(
+  truth: Rectangle,
+  along: Direction,
+  points: [Point],
+  corners: [Point],
+) {
+  require corners.size > 0,
+    every toward: Direction { reach(corners, toward) == reach(points, toward) }
+  claim if fits_around(truth, along, points) { fits_around(truth, along, corners) }
+  claim if fits_within(truth, along, points) { fits_within(truth, along, corners) }
+
+  prove every toward: Direction { identical(fitted(corners, toward), fitted(points, toward)) }
+}
