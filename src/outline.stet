@@ -20,6 +20,14 @@ pub data View { history: read History, blind: Beams, span: Span }
 
 // The belt that a parcel could cover, if its shadows surely cover `group`.
 pub fn possible_span(seen: History, group: Span) -> Span {
+  // It takes in the parcel's shadows, and the 7 mm that a corner could reach between two beams.
+  claim result.first <= group.first - 14 and group.last + 14 < result.last
+  claim every shadow in seen.shadows {
+    if shadow.sure.overlaps(group) {
+      result.first <= shadow.possible.first - 14 and shadow.possible.last + 14 < result.last
+    }
+  }
+
   var span = group
   for shadow in seen.shadows {
     if shadow.sure.overlaps(group) { span = span.joined(shadow.possible) }
@@ -34,7 +42,13 @@ fn View.shadows(self) -> List<Shadow> {
 
 // A fence is the nearest beam that would have seen the parcel cross it. A blind beam never is one.
 fn View.fence_from(self, start: Int, step: Int) -> Beam? {
-  claim if result is some(fence) { not @blind.has(fence) }
+  proved require step == 1 or step == -1
+  claim if result is some(fence) { not @blind.has(fence) and (fence - start) * step >= 0 }
+  claim every beam: Beam {
+    if 0 <= start < beam_count and (beam - start) * step >= 0 and not @blind.has(beam) {
+      result is some(fence) and (beam - fence) * step >= 0
+    }
+  }
 
   var next = start
   while Beam.of(next) is some(beam) {
@@ -47,14 +61,32 @@ fn View.fence_from(self, start: Int, step: Int) -> Beam? {
 
 // How far a corner could have poked past a fence between two of its readings.
 fn View.overshoot(self, fence: Beam, span: Span) -> Int {
+  claim every depth: Int {
+    if @could_poke_past(fence, depth, span) { depth <= result }
+  }
+
   @history.widest_gap(fence, span).ceil_div(2)
 }
 
+// A reading may have been taken anywhere in its tick, so the first one only counts from its end.
+spec fn is_between_dark_readings(point: Point, shadow: Shadow) -> Bool {
+  point.y == 4 * shadow.beam + 2 and shadow.sure.first < point.x <= shadow.sure.last
+}
+
 fn inner_points(shadows: [Shadow]) -> List<Point> {
+  claim every point in result {
+    any shadow in shadows { is_between_dark_readings(point, shadow) }
+  }
+
+  claim every shadow in shadows {
+    if shadow.sure.first < shadow.sure.last {
+      result.has(Point { x: shadow.sure.first + 1, y: position(shadow.beam) })
+        and result.has(Point { x: shadow.sure.last, y: position(shadow.beam) })
+    }
+  }
+
   var points = List<Point>()
   for shadow in shadows {
-    // A reading may have been taken anywhere in its tick, so the first one only counts from its
-    // end.
     if shadow.sure.first < shadow.sure.last {
       points.push(Point { x: shadow.sure.first + 1, y: position(shadow.beam) })
       points.push(Point { x: shadow.sure.last, y: position(shadow.beam) })
@@ -64,30 +96,127 @@ fn inner_points(shadows: [Shadow]) -> List<Point> {
   points
 }
 
+// Whether no working beam stands between these two.
+spec fn View.is_open_between(self, one: Beam, other: Beam) -> Bool {
+  every beam: Beam {
+    if min(one, other) < beam < max(one, other) { @blind.has(beam) }
+  }
+}
+
+// Whether a corner this far past a beam could have slipped between two of its readings. Two ticks
+// may go unread anywhere.
+spec fn View.could_poke_past(self, beam: Beam, depth: Int, span: Span) -> Bool {
+  depth <= 1 or any gap in @history.gaps[beam] {
+    gap.overlaps(span) and 2 * depth <= gap.last - gap.first + 1
+  }
+}
+
+// Whether the part that cast a shadow could reach a place without being seen by the beam `other`:
+// in the opening between the two beams, or just past `other`.
+spec fn View.could_hide(self, place: Point, shadow: Shadow, other: Beam) -> Bool {
+  (here, there) = (4 * shadow.beam + 2, 4 * other + 2)
+  (front, back) = (shadow.possible.first, shadow.possible.last + 1)
+  half = (there - here).abs() / 2
+  depth = if there > here { place.y - there } else { there - place.y }
+  other != shadow.beam
+    and @is_open_between(shadow.beam, other)
+    and ((min(here, there) <= place.y <= max(here, there)
+        and front - half <= place.x <= back + half)
+      or (not @blind.has(other)
+        and front <= place.x <= back
+        and depth >= 0
+        and @could_poke_past(other, depth, shadow.possible)))
+}
+
+// Whether there are points on all four diagonals of a place, which puts it inside their hull.
+spec fn surround(points: [Point], place: Point) -> Bool {
+  (any p in points { p.x <= place.x and p.y <= place.y })
+    and (any p in points { p.x <= place.x and p.y >= place.y })
+    and (any p in points { p.x >= place.x and p.y <= place.y })
+    and (any p in points { p.x >= place.x and p.y >= place.y })
+}
+
+pub proof fn surrounded_is_inside(points: [Point], place: Point, toward: Direction) {
+  require surround(points, place)
+  claim progress(place, toward) <= reach(points, toward)
+
+  prove every p in points {
+    if (if toward.x >= 0 { p.x >= place.x } else { p.x <= place.x })
+        and (if toward.y >= 0 { p.y >= place.y } else { p.y <= place.y }) {
+      progress(place, toward) <= progress(p, toward)
+    }
+  }
+}
+
+// Whether there's a working beam on each side of this one, with no seven blind ones in a row
+// between.
+spec fn View.is_fenced(self, beam: Beam) -> Bool {
+  any left: Beam, right: Beam {
+    left < beam < right
+      and not @blind.has(left)
+      and not @blind.has(right)
+      and if @blind.has(beam) { right - left <= 7 } else { beam - left <= 7 and right - beam <= 7 }
+  }
+}
+
+// Adds the corners of what could hide between a shadow and one of its fences, or just past that.
+fn View.add_fringe(self, edit points: List<Point>, shadow: Shadow, fence: Beam, opening: Int) {
+  proved require fence != shadow.beam
+    and not @blind.has(fence)
+    and @is_open_between(shadow.beam, fence)
+  proved require opening >= 4 * (fence - shadow.beam).abs()
+  claim (old points).is_prefix_of(points)
+  claim every place: Point, other: Beam {
+    if (other > shadow.beam) == (fence > shadow.beam) and @could_hide(place, shadow, other) {
+      surround(points, place)
+    }
+  }
+
+  (front, back) = (shadow.possible.first, shadow.possible.last + 1)
+  for y in [position(shadow.beam), position(fence)] {
+    points.push(Point { x: front - opening.ceil_div(2), y })
+    points.push(Point { x: back + opening.ceil_div(2), y })
+  }
+
+  overshoot = @overshoot(fence, shadow.possible)
+  beyond = position(fence) + if fence > shadow.beam { overshoot } else { -overshoot }
+  points.push(Point { x: front, y: beyond })
+  points.push(Point { x: back, y: beyond })
+}
+
 // Returns none if the parcel could extend any distance: out of the frame, or along blind beams.
 fn View.outer_points(self, shadows: [Shadow]) -> List<Point>? {
+  claim (result is not none) == every shadow in shadows { @is_fenced(shadow.beam) }
+
+  // A blind beam rules nothing out, so the outline goes on to the next one that works.
+  claim if result is some(points) {
+    every shadow in shadows {
+      every place: Point, other: Beam {
+        if @could_hide(place, shadow, other) { surround(points, place) }
+      }
+    }
+  }
+
   var points = List<Point>()
-  for shadow in shadows {
+  for at, shadow in shadows {
+    invariant every done in shadows[..at] { @is_fenced(done.beam) }
+    invariant every done in shadows[..at] {
+      every place: Point, other: Beam {
+        if @could_hide(place, done, other) { surround(points, place) }
+      }
+    }
+
     left = try @fence_from(shadow.beam - 1, -1)
     right = try @fence_from(shadow.beam + 1, 1)
-    (front, back) = (shadow.possible.first, shadow.possible.last + 1)
-    for (fence, outward) in [(left, -1), (right, 1)] {
-      opening = if @blind.has(shadow.beam) {
-        position(right) - position(left)
-      } else {
-        (position(fence) - position(shadow.beam)).abs()
-      }
-
-      if opening > widest_opening { return none }
-      for y in [position(shadow.beam), position(fence)] {
-        points.push(Point { x: front - opening.ceil_div(2), y })
-        points.push(Point { x: back + opening.ceil_div(2), y })
-      }
-
-      beyond = position(fence) + outward * @overshoot(fence, shadow.possible)
-      points.push(Point { x: front, y: beyond })
-      points.push(Point { x: back, y: beyond })
+    (on_left, on_right) = if @blind.has(shadow.beam) {
+      (position(right) - position(left), position(right) - position(left))
+    } else {
+      (position(shadow.beam) - position(left), position(right) - position(shadow.beam))
     }
+
+    if max(on_left, on_right) > widest_opening { return none }
+    @add_fringe(edit points, shadow, left, on_left)
+    @add_fringe(edit points, shadow, right, on_right)
   }
 
   points

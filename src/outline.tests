@@ -45,6 +45,21 @@ test "dead beams under its edge lower the lower bound" {
   expect height_of(49, [48, 49]) == bounds(95, 102)
 }
 
+// Beams around one of the box's edges, so that runs of them are common.
+type NearEdge = Int where 192 <= it <= 208
+
+fn Bounds.is_within(self, other: Bounds) -> Bool {
+  other.low <= @low and (other.high is not some(most) or (@high is some(high) and high <= most))
+}
+
+test "one more dead beam never narrows the bounds" (dead: [NearEdge], another: NearEdge) {
+  fewer: List<Int> = dead.first_items(8).map(beam => Int(beam))
+  more = fewer + [Int(another)]
+  (before, after) = (footprint_of(100, 200, fewer), footprint_of(100, 200, more))
+  expect before.0.is_within(after.0) and before.1.is_within(after.1)
+  expect height_of(200, fewer).is_within(height_of(200, more))
+}
+
 test "dead beams away from it change nothing" {
   expect footprint_of(100, 200, [0, 1, 2, 3, 4, 5, 6, 7, 98, 202]) == footprint_of(100, 200, [])
   expect height_of(49, [3, 51]) == height_of(49, [])
