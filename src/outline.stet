@@ -37,6 +37,14 @@ pub fn possible_span(seen: History, group: Span) -> Span {
 }
 
 fn View.shadows(self) -> List<Shadow> {
+  claim every shadow in @history.shadows {
+    if shadow.possible.overlaps(@span) { result.has(shadow) }
+  }
+
+  claim every shadow in result {
+    shadow.possible.overlaps(@span) and @history.shadows.has(shadow)
+  }
+
   @history.shadows.filter(shadow => shadow.possible.overlaps(@span))
 }
 
@@ -107,7 +115,7 @@ spec fn View.is_open_between(self, one: Beam, other: Beam) -> Bool {
 // may go unread anywhere.
 spec fn View.could_poke_past(self, beam: Beam, depth: Int, span: Span) -> Bool {
   depth <= 1 or any gap in @history.gaps[beam] {
-    gap.overlaps(span) and 2 * depth <= gap.last - gap.first + 1
+    gap.overlaps(span) and depth <= (gap.last - gap.first + 1).ceil_div(2)
   }
 }
 
@@ -258,6 +266,9 @@ fn to_bounds(ticks: Interval) -> Bounds {
 
 // If no place is sure, any single point serves, since it has no size in any direction.
 fn View.inner_outline(self) -> List<Point> {
+  claim result == inner_points(@shadows())
+    or (inner_points(@shadows()).is_empty() and result.size == 1)
+
   points = inner_points(@shadows())
   if points.is_empty() { [Point { x: 0, y: 0 }] } else { points }
 }
@@ -306,10 +317,49 @@ fn footprint(top: View) -> (Bounds, Bounds) {
   footprint_between(top.inner_outline(), top.outer_points(top.shadows()))
 }
 
+// Whether a parcel whose top is this many micrometers up could have cast these shadows: it's as
+// high as every beam that it darkened, and it darkened every working beam that it can't have
+// slipped past.
+spec fn View.could_have_top(self, micrometers: Int) -> Bool {
+  micrometers >= 0
+    and (every shadow in @history.shadows {
+      if shadow.sure.overlaps(@span) { 2000 * shadow.beam + 1000 <= micrometers }
+    })
+    and every beam: Beam {
+      @blind.has(beam)
+        or @could_poke_past(beam, (micrometers - 2000 * beam - 1000).ceil_div(500), @span)
+        or any shadow in @history.shadows {
+          shadow.beam == beam and shadow.possible.overlaps(@span)
+        }
+    }
+}
+
+spec fn holds_top(bounds: Bounds, micrometers: Int) -> Bool {
+  1000 * bounds.low <= micrometers and (bounds.high is not some(high) or micrometers <= 1000 * high)
+}
+
 // A parcel lies on the belt, so its height is that of its top, even if it's under every beam.
 fn height(side: View) -> Bounds {
+  claim every micrometers: Int {
+    if side.could_have_top(micrometers) { holds_top(result, micrometers) }
+  }
+
+  // There's an upper bound exactly when a working beam passed over every shadow.
+  claim (result.high is not none) == any beam: Beam {
+    not side.blind.has(beam) and every shadow in side.history.shadows {
+      if shadow.possible.overlaps(side.span) { shadow.beam < beam }
+    }
+  }
+
+  shadows = side.shadows()
   var reached = 0, first_unshaded = 0
-  for shadow in side.shadows() {
+  for at, shadow in shadows {
+    invariant every done in shadows[..at] { done.beam < first_unshaded }
+    invariant first_unshaded == 0 or any done in shadows { first_unshaded == done.beam + 1 }
+    invariant reached == 0 or any done in shadows {
+      done.sure.overlaps(side.span) and reached == position(done.beam)
+    }
+
     if shadow.sure.overlaps(side.span) { reached = max(reached, position(shadow.beam)) }
     first_unshaded = max(first_unshaded, shadow.beam + 1)
   }
@@ -320,6 +370,24 @@ fn height(side: View) -> Bounds {
 }
 
 pub fn measure(top: View, side: View) -> Measurement {
+  // The bounds hold any parcel that's between the two outlines, and that fits the side's shadows.
+  claim every truth: Rectangle, along: Direction {
+    if fits_between(truth, along, top.inner_outline(), top.outer_points(top.shadows())) {
+      holds_sides(result.length, result.width, truth)
+    }
+  }
+
+  claim every micrometers: Int {
+    if side.could_have_top(micrometers) { holds_top(result.height, micrometers) }
+  }
+
+  // A shadow with no fence leaves every side without an upper bound.
+  claim every shadow in top.history.shadows {
+    if shadow.possible.overlaps(top.span) and not top.is_fenced(shadow.beam) {
+      result.length.high is none and result.width.high is none and result.height.high is none
+    }
+  }
+
   (length, width) = footprint(top)
   seen = height(side)
 
