@@ -20,6 +20,19 @@ pub type History {
   pub readonly groups: List<Span> = [],
 }
   claim @gaps.size == beam_count and every gaps in @gaps { is_in_order(gaps) }
+  // No two parcels are less than 60 mm apart.
+  claim are_apart(@groups)
+
+spec fn are_apart(groups: [Span]) -> Bool {
+  every j in 0..groups.size {
+    groups[j].first <= groups[j].last
+      and every i in 0..j { groups[i].last + 120 <= groups[j].first }
+  }
+}
+
+spec fn is_in_a_group(span: Span, groups: [Span]) -> Bool {
+  any group in groups { group.first <= span.first and span.last <= group.last }
+}
 
 spec fn is_in_order(gaps: [Span]) -> Bool {
   every j in 0..gaps.size {
@@ -43,6 +56,7 @@ pub fn is_too_long(gap: Span) -> Bool { gap.last - gap.first > longest_gap }
 
 pub fn History.add(edit self, beam: Beam, stretch: Stretch) {
   proved require stretch.span.first <= stretch.span.last
+  proved require stretch.shadow is not some(sure) or sure.first <= sure.last
   proved require every gap in @gaps[beam] { gap.last <= stretch.span.first }
 
   // Nothing is lost but a gap of two ticks at most, and nothing is made up.
@@ -62,6 +76,10 @@ pub fn History.add(edit self, beam: Beam, stretch: Stretch) {
     if other != beam { @gaps[other] == (old @gaps)[other] }
   }
 
+  // Each shadow is part of a parcel, and no parcel shrinks.
+  claim if stretch.shadow is some(sure) { is_in_a_group(sure, @groups) }
+  claim every group in old @groups { is_in_a_group(group, @groups) }
+
   if stretch.shadow is some(sure) {
     @shadows.push(Shadow { beam, possible: stretch.span, sure })
     @add_to_group(sure)
@@ -71,12 +89,42 @@ pub fn History.add(edit self, beam: Beam, stretch: Stretch) {
 }
 
 fn History.add_to_group(edit self, sure: Span) {
+  proved require sure.first <= sure.last
+  claim is_in_a_group(sure, @groups)
+  claim every group in old @groups { is_in_a_group(group, @groups) }
+
+  // A parcel that's 60 mm or more from this shadow isn't joined to it.
+  claim every group in old @groups {
+    if group.last + 120 <= sure.first or sure.last + 120 <= group.first { @groups.has(group) }
+  }
+
   start = @groups.partition_point(group => sure.first - group.last >= parcel_spacing)
   end = @groups.partition_point(group => group.first - sure.last < parcel_spacing)
+  prove start == 0 or @groups[start - 1].last + 120 <= sure.first
+  prove start == @groups.size or @groups[start].last + 120 > sure.first
+  prove end == 0 or @groups[end - 1].first < sure.last + 120
+  prove end == @groups.size or @groups[end].first >= sure.last + 120
+  prove every i, group in @groups { (i < start) == (group.last + 120 <= sure.first) }
+  prove every i, group in @groups { (i >= end) == (sure.last + 120 <= group.first) }
+
+  spec earlier = @groups
   var joined = sure
-  for group in @groups[start..end] { joined = joined.joined(group) }
+  for at in start..end {
+    invariant joined.first <= sure.first and sure.last <= joined.last
+    invariant every i in start..at {
+      joined.first <= @groups[i].first and @groups[i].last <= joined.last
+    }
+
+    invariant every i in 0..start { @groups[i].last + 120 <= joined.first }
+    invariant every i in end..@groups.size { joined.last + 120 <= @groups[i].first }
+
+    joined = joined.joined(@groups[at])
+  }
+
   @groups.remove_range(start, end)
   @groups.insert(start, joined)
+  prove @groups[start] == joined and every i in 0..start { @groups[i] == earlier[i] }
+  prove every i in end..earlier.size { @groups[i - end + start + 1] == earlier[i] }
 }
 
 fn History.gaps_over(self, beam: Beam, span: Span) -> [Span] {

@@ -42,6 +42,11 @@ fn read_scene(file: cli.File?) -> Scene {
 
 // Returns whether every parcel was seen and given a class.
 fn size_parcels(classes: [Class]) -> Bool {
+  // The class that's printed with some bounds is the one for those bounds.
+  claim before report.parcel(_, scan, rows, verdict) {
+    rows == classes and verdict == prices.classify(classes, scan.measurement)
+  }
+
   var count = 0, all_have_class = true
   unwatched = sizer.run(scan => {
     verdict = prices.classify(classes, scan.measurement)

@@ -54,6 +54,15 @@ fn Odometer.update(edit self, count: u16) {
 pub fn fire(frame: Frame, beam: Beam, edit odometer: Odometer) -> Reading {
   claim odometer.ticks >= old odometer.ticks
 
+  // The reading comes from three samples of this one beam, with its emitter off, on and off.
+  claim before Rig.sample(sampled_frame, sampled_beam, is_lit) {
+    sampled_frame == frame and sampled_beam == beam and is_lit == (Rig.sample.calls.size == 1)
+  }
+
+  claim Rig.sample.calls is [first, second, third]
+    and (first.result, second.result, third.result) is (some(earlier), some(during), some(later))
+    and result == interpret(earlier, during, later)
+
   before = Rig.sample(frame, beam, false)
   lit = Rig.sample(frame, beam, true)
   odometer.update(Rig.encoder())

@@ -38,6 +38,22 @@ fn Sizer.scan_round(edit self) {
 
 // Measures the first parcel, if both frames have seen all of it and no other shadow can join it.
 fn Sizer.settle(edit self) -> Scan? {
+  // Each frame's own history and blind beams are used, over all the belt that the parcel could
+  // cover.
+  claim before outline.measure(top, side) {
+    top.history == old @top.history
+      and top.blind == (old @top).blind_over(top.span)
+      and side.history == old @side.history
+      and side.blind == (old @side).blind_over(side.span)
+      and top.history.groups.first() is some(first)
+      and top.span == outline.possible_span(top.history, first)
+      and side.span == top.span
+  }
+
+  claim if result is some(scan) {
+    last outline.measure returned measured and scan.measurement == measured
+  }
+
   group = try @top.history.groups.first()
   side_done = group.last + margin + rig.offset(:side) + longest_gap
   if @odometer.ticks <= max(side_done, group.last + parcel_spacing) { return none }
