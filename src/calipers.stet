@@ -233,9 +233,6 @@ fn sweep(inner: Hull, widest: Hull, most_area: F64?, steps: Int) -> Sides {
   var on_inner = Calipers(inner, start), on_widest = Calipers(widest, start)
   var sides = Sides { length: nothing, width: nothing }
   for step in 0..steps + 1 {
-    invariant on_inner.hull == inner and on_inner.direction == tried(max(step - 1, 0), steps)
-    invariant on_widest.hull == widest and on_widest.direction == on_inner.direction
-    invariant sides.are_numbers() and (if most_area is none and step > 0 { sides.has_no_limit() })
     invariant every truth: Rectangle, done: Size {
       if done < step
           and is_near(truth, inner.corners, widest.corners, most_area, tried(done, steps)) {
@@ -323,16 +320,8 @@ pub fn bound_sides(inner: Hull, outer: Hull?) -> Sides {
   } by {
     axis = axis_of(smallest, widest.corners)
     rectangle_is_limited(smallest, widest.corners, axis)
-    prove if outer is not none { truth.area() <= smallest.area() }
     nearest_step_stands_for(
       truth, along, inner.corners, widest.corners, most_area, axis, diameter, steps,
-    )
-    prove is_near(
-      truth,
-      inner.corners,
-      widest.corners,
-      most_area,
-      tried(nearest_step(along, steps), steps),
     )
   }
 

@@ -100,9 +100,7 @@ fn History.add_to_group(edit self, sure: Span) {
 
   start = @groups.partition_point(group => sure.first - group.last >= parcel_spacing)
   end = @groups.partition_point(group => group.first - sure.last < parcel_spacing)
-  prove start == 0 or @groups[start - 1].last + 120 <= sure.first
   prove start == @groups.size or @groups[start].last + 120 > sure.first
-  prove end == 0 or @groups[end - 1].first < sure.last + 120
   prove end == @groups.size or @groups[end].first >= sure.last + 120
   prove every i, group in @groups { (i < start) == (group.last + 120 <= sure.first) }
   prove every i, group in @groups { (i >= end) == (sure.last + 120 <= group.first) }
@@ -111,10 +109,6 @@ fn History.add_to_group(edit self, sure: Span) {
   var joined = sure
   for at in start..end {
     invariant joined.first <= sure.first and sure.last <= joined.last
-    invariant every i in start..at {
-      joined.first <= @groups[i].first and @groups[i].last <= joined.last
-    }
-
     invariant every i in 0..start { @groups[i].last + 120 <= joined.first }
     invariant every i in end..@groups.size { joined.last + 120 <= @groups[i].first }
 
@@ -123,7 +117,6 @@ fn History.add_to_group(edit self, sure: Span) {
 
   @groups.remove_range(start, end)
   @groups.insert(start, joined)
-  prove @groups[start] == joined and every i in 0..start { @groups[i] == earlier[i] }
   prove every i in end..earlier.size { @groups[i - end + start + 1] == earlier[i] }
 }
 

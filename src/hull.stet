@@ -90,6 +90,7 @@ fn chain_of(points: [Point], is_rising: ProofOnly<Bool>) -> List<Point> {
     invariant if at == 0 { chain.is_empty() } else { is_chain(chain, points[..at], is_rising) }
 
     while chain.size >= 2 and not turns_left(chain[chain.size - 2], chain[chain.size - 1], point) {
+      // A side from the corner that's now last to the new point would cut off no later point.
       invariant if at == 0 {
         chain.is_empty()
       } else {
@@ -155,7 +156,6 @@ pub inline fn Hull.climb(self, start: Size, toward: Point, earlier: ProofOnly<Di
 
   var at = start
   while @corners[@index_after(at)].dot(toward) > @corners[at].dot(toward) {
-    invariant at < @corners.size
     invariant at == start
       or progress(@corners[previous(@corners, at)], toward.direction())
         <= progress(@corners[at], toward.direction())

@@ -207,7 +207,6 @@ fn View.outer_points(self, shadows: [Shadow]) -> List<Point>? {
 
   var points = List<Point>()
   for at, shadow in shadows {
-    invariant every done in shadows[..at] { @is_fenced(done.beam) }
     invariant every done in shadows[..at] {
       every place: Point, other: Beam {
         if @could_hide(place, done, other) { surround(points, place) }
@@ -304,6 +303,7 @@ fn footprint_between(inner: [Point], outer: List<Point>?) -> (Bounds, Bounds) {
   prove every truth: Rectangle, along: Direction {
     if fits_between(truth, along, inner, outer) { sides.hold(truth) }
   } by {
+    // Each hull reaches just as far as its outline.
     calipers.hull_fits_alike(truth, along, inner, inner_hull.corners)
     if outer is some(points) and outer_hull is some(around) {
       calipers.hull_fits_alike(truth, along, points, around.corners)
@@ -356,9 +356,6 @@ fn height(side: View) -> Bounds {
   for at, shadow in shadows {
     invariant every done in shadows[..at] { done.beam < first_unshaded }
     invariant first_unshaded == 0 or any done in shadows { first_unshaded == done.beam + 1 }
-    invariant reached == 0 or any done in shadows {
-      done.sure.overlaps(side.span) and reached == position(done.beam)
-    }
 
     if shadow.sure.overlaps(side.span) { reached = max(reached, position(shadow.beam)) }
     first_unshaded = max(first_unshaded, shadow.beam + 1)

@@ -11,9 +11,6 @@ spec fn is_close(one: Direction, other: Direction, steps: Int) -> Bool {
 proof fn is_within_extent(points: [Point], a: Point, b: Point, toward: Direction) {
   require points.has(a), points.has(b)
   claim (progress(a, toward) - progress(b, toward)).abs() <= extent(points, toward)
-
-  back = toward.left().left()
-  prove progress(a, back) == -progress(a, toward) and progress(b, back) == -progress(b, toward)
 }
 
 proof fn resolve(a: Point, b: Point, toward: Direction, axis: Direction) {
@@ -39,16 +36,9 @@ proof fn extent_after_turn(points: [Point], toward: Direction, axis: Direction) 
   a = points.first_where(point => progress(point, toward) == reach(points, toward)) else points[0]
   b = points.first_where(point => progress(point, back) == reach(points, back)) else points[0]
   prove extent(points, toward) == progress(a, toward) + progress(b, back)
-  is_within_extent(points, a, b, toward)
-  is_within_extent(points, a, b, axis)
   is_within_extent(points, a, b, axis.left())
   resolve(a, b, toward, axis)
   product_is_within(axis.dot(toward), progress(a, axis) - progress(b, axis), extent(points, axis))
-  product_is_within(
-    axis.cross(toward),
-    progress(a, axis.left()) - progress(b, axis.left()),
-    extent(points, axis.left()),
-  )
 }
 
 proof fn extent_is_limited(points: [Point], toward: Direction) {
@@ -77,8 +67,6 @@ proof fn breadth_after_turn(points: [Point], toward: Direction, axis: Direction,
   extent_is_limited(points, axis)
   extent_is_limited(points, axis.left())
   extent_after_turn(points, toward, axis)
-  pythagoras(axis, toward)
-  prove axis.left().dot(axis.left()) == axis.dot(axis)
   floats.divide_by_lengths(
     extent(points, toward),
     extent(points, axis),
@@ -99,7 +87,6 @@ proof fn breadth_is_limited(points: [Point], toward: Direction) {
   extent_is_limited(points, toward)
   extent_is_limited(points, axis)
   extent_is_limited(points, axis.left())
-  prove 0.0 <= breadth(points, axis) <= 20_000.1 and 0.0 <= breadth(points, axis.left()) <= 20_000.1
   pythagoras(axis, toward)
   breadth_after_turn(points, toward, axis, 1)
 }
@@ -127,6 +114,7 @@ proof fn is_within_slack(side: F64, along: F64, across: F64, diameter: Int, step
   require side <= (along + across / F64(steps)) * (1.0 + 3e-12) + 1e-11
   claim side - slack <= along and side <= along + slack
 
+  // Counting the steps from one more than the diameter leaves this much room for rounding.
   prove across / F64(steps) <= slack - 1e-6
 }
 
@@ -145,8 +133,6 @@ proof fn side_changes_little(
   claim breadth(points, toward) - slack <= breadth(points, axis)
   claim breadth(points, toward) <= breadth(points, axis) + slack
 
-  breadth_is_limited(points, toward)
-  breadth_is_limited(points, axis)
   breadth_is_limited(points, axis.left())
   breadth_after_turn(points, toward, axis, steps)
   is_within_slack(
@@ -158,23 +144,10 @@ proof fn side_changes_little(
   )
 }
 
-proof fn half_turn_changes_nothing(points: [Point], toward: Direction) {
-  claim identical(breadth(points, toward.left().left()), breadth(points, toward))
-
-  prove toward.left().left().left().left() == toward
-  prove toward.left().left().dot(toward.left().left()) == toward.dot(toward)
-}
-
 proof fn stay_close(one: Direction, other: Direction, steps: Int) {
   require is_close(one, other, steps)
   claim is_close(other, one, steps)
   claim is_close(one.left(), other.left(), steps) and is_close(other.left(), one.left(), steps)
-
-  prove other.cross(one).abs() == one.cross(other).abs()
-  prove one.left().cross(other.left()) == one.cross(other)
-    and other.left().cross(one.left()) == other.cross(one)
-  prove one.left().dot(one.left()) == one.dot(one)
-    and other.left().dot(other.left()) == other.dot(other)
 }
 
 spec fn nearest_step(along: Direction, steps: Int) -> Int {
@@ -187,8 +160,6 @@ proof fn squares_multiply(n: Int, a: Int, b: Int, aa: Int, bb: Int) {
   claim n * n <= aa * bb
 
   prove (2 * n) * (2 * n) <= (a * b) * (a * b)
-  prove (a * a) * (b * b) <= (2 * aa) * (b * b)
-  prove (2 * aa) * (b * b) <= (2 * aa) * (2 * bb)
 }
 
 proof fn some_step_is_close(along: Direction, steps: Int) {
@@ -198,10 +169,9 @@ proof fn some_step_is_close(along: Direction, steps: Int) {
 
   (step, sum) = (nearest_step(along, steps), along.x + along.y)
   near = tried(step, steps)
-  prove along.cross(near) == step * sum - steps * along.y
+
+  // One step changes the cross product by `sum`, so the nearest is within half of that of zero.
   prove 2 * along.cross(near).abs() <= sum
-  prove 2 * along.dot(along) - sum * sum == (along.x - along.y) * (along.x - along.y)
-  prove 2 * near.dot(near) - steps * steps == (near.x - near.y) * (near.x - near.y)
   squares_multiply(along.cross(near).abs() * steps, sum, steps, along.dot(along), near.dot(near))
 }
 
@@ -233,7 +203,6 @@ proof fn nearest_step_stands_for(
   near = tried(nearest_step(along, steps), steps)
   some_step_is_close(along, steps)
   stay_close(along, near, steps)
-  prove is_usable(near) and is_usable(near.left()) and is_usable(along.left())
   breadth_is_within_diameter(widest, along, axis, diameter)
   breadth_is_within_diameter(widest, along.left(), axis, diameter)
   breadth_is_within_diameter(widest, near, axis, diameter)
@@ -241,9 +210,6 @@ proof fn nearest_step_stands_for(
   breadth_is_limited(inner, along)
   breadth_is_limited(inner, along.left())
   breadth_is_limited(inner, near)
-  breadth_is_limited(inner, near.left())
-  half_turn_changes_nothing(inner, along)
-  half_turn_changes_nothing(widest, near)
   side_changes_little(inner, near, along, diameter, steps)
   side_changes_little(inner, near.left(), along.left(), diameter, steps)
   side_changes_little(widest, along, near, diameter, steps)
@@ -297,6 +263,4 @@ pub proof fn hull_fits_alike(
     every toward: Direction { reach(corners, toward) == reach(points, toward) }
   claim if fits_around(truth, along, points) { fits_around(truth, along, corners) }
   claim if fits_within(truth, along, points) { fits_within(truth, along, corners) }
-
-  prove every toward: Direction { identical(fitted(corners, toward), fitted(points, toward)) }
 }

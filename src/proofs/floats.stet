@@ -19,9 +19,6 @@ proof fn split(a: Int, b: Int, top: Int, bottom: Int, high: Int, low: Int) {
   require 0 <= high <= most_half, 0 <= low <= most_half
   claim F64(high) * 1e6 + F64(low) <= F64(a) * F64(b) * (1.0 + 3e-15) + 1e-13
   claim F64(a) * F64(b) <= (F64(high) * 1e6 + F64(low)) * (1.0 + 3e-15) + 1e-13
-
-  product(top, b, high)
-  product(bottom, b, low)
 }
 
 proof fn add_halves(high: Int, low: Int, high_1: Int, low_1: Int, high_2: Int, low_2: Int) {
@@ -38,20 +35,12 @@ proof fn products(a: Int, b: Int, c: Int, d: Int, e: Int, f: Int) {
   claim F64(a) * F64(b) <= (F64(c) * F64(d) + F64(e) * F64(f)) * (1.0 + 1e-14) + 1e-12
 
   m = 1_000_000
+
+  // Each of the three products is split in the same way.
   split(a, b, a / m, a % m, a / m * b, a % m * b)
   split(c, d, c / m, c % m, c / m * d, c % m * d)
   split(e, f, e / m, e % m, e / m * f, e % m * f)
   add_halves(a / m * b, a % m * b, c / m * d, c % m * d, e / m * f, e % m * f)
-}
-
-proof fn compare_roots(x: F64, y: F64) {
-  require 0.0 <= x <= 1e20, 1.0 <= y <= 1e20, x * x <= y * y * (1.0 + 2e-12)
-  claim x <= y * (1.0 + 2e-12)
-
-  if x > y * (1.0 + 2e-12) {
-    prove x * x >= x * y * (1.0 + 1.9e-12)
-    prove x * y >= y * y * (1.0 + 1.9e-12)
-  }
 }
 
 proof fn is_under_roots(n: Int, one: Int, other: Int) {
@@ -59,9 +48,6 @@ proof fn is_under_roots(n: Int, one: Int, other: Int) {
   claim F64(n) <= F64(one).sqrt() * F64(other).sqrt() * (1.0 + 2e-12)
 
   products(n, n, one, other, 0, 0)
-  roots = F64(one).sqrt() * F64(other).sqrt()
-  prove F64(one) * F64(other) <= roots * roots * (1.0 + 4e-15)
-  compare_roots(F64(n), roots)
 }
 
 proof fn divide(a: F64, b: F64, c: F64, u: F64, v: F64, cos: F64, sin: F64, steps: F64) {
@@ -71,9 +57,6 @@ proof fn divide(a: F64, b: F64, c: F64, u: F64, v: F64, cos: F64, sin: F64, step
   require a * v * v <= (cos * b + sin * c) * (1.0 + 2e-14) + 2e-12
   claim a / u <= (b / v + c / v / steps) * (1.0 + 3e-12) + 1e-11
 
-  prove cos * b <= u * v * b * (1.0 + 2.2e-12) + 1e-20
-  prove sin <= u * v / steps * (1.0 + 2.2e-12)
-  prove sin * c <= u * v * c / steps * (1.0 + 2.3e-12) + 1e-20
   prove a * v * v <= u * v * (b + c / steps) * (1.0 + 2.4e-12) + 3e-12
 }
 

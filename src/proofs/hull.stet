@@ -48,6 +48,7 @@ proof fn left_of_left(ux: Int, uy: Int, vx: Int, vy: Int, wx: Int, wy: Int, is_r
   require ux * vy - uy * vx >= 0, vx * wy - vy * wx >= 0
   claim ux * wy - uy * wx >= 0
 
+  // The three x's have the same sign, so this gives the first cross product that of the other two.
   prove (ux * wy - uy * wx) * vx == (ux * vy - uy * vx) * wx + (vx * wy - vy * wx) * ux
 }
 
@@ -151,10 +152,7 @@ proof fn meet_at_a_corner(a: Point, end: Point, b: Point, point: Point, is_risin
 
   (ux, uy, vx, vy) = (end.x - a.x, end.y - a.y, end.x - b.x, end.y - b.y)
   prove turn(a, end, point) * vx + turn(end, b, point) * ux == turn(a, end, b) * (end.x - point.x)
-  prove turn(a, end, point) * vy + turn(end, b, point) * uy == turn(a, end, b) * (end.y - point.y)
 }
-
-proof fn turn_rotates(a: Point, b: Point, c: Point) { claim turn(a, b, c) == turn(b, c, a) }
 
 proof fn chains_meet(one: [Point], other: [Point], is_rising: Bool) {
   require one.size >= 2, other.size >= 2, one.size + other.size > 4, one[one.size - 1] == other[0]
@@ -167,7 +165,6 @@ proof fn chains_meet(one: [Point], other: [Point], is_rising: Bool) {
 
   (a, end, b) = (one[one.size - 2], other[0], other[1])
   if one.size > 2 {
-    turn_rotates(one[one.size - 3], a, end)
     meet_at_a_corner(a, end, b, one[one.size - 3], is_rising)
   } else {
     meet_at_a_corner(a, end, b, other[2], is_rising)
@@ -187,8 +184,6 @@ proof fn chains_join(lower: [Point], upper: [Point], rising: [Point], falling: [
   corners = lower[..lower.size - 1] + upper[..upper.size - 1]
   prove lower.size >= 2 and upper.size >= 2
   prove lower[lower.size - 1] == upper[0] and upper[upper.size - 1] == lower[0]
-  prove every point in rising { falling.has(point) }
-  prove every point in falling { rising.has(point) }
   prove every point in rising { encloses(corners, point) }
   prove every corner in corners { rising.has(corner) }
   if corners.size >= 3 {
@@ -229,9 +224,6 @@ proof fn segment_is_behind_end(a: Point, b: Point, point: Point, toward: Directi
   if a.x < b.x {
     prove (b.x - point.x) * (on_a - here) + (point.x - a.x) * (on_b - here)
       == -turn(a, b, point) * toward.y
-  } else {
-    prove (b.y - point.y) * (on_a - here) + (point.y - a.y) * (on_b - here)
-      == turn(a, b, point) * toward.x
   }
 }
 
@@ -241,7 +233,6 @@ proof fn is_behind_peak(corners: [Point], at: Int, point: Point, toward: Directi
 
   before = previous(corners, at)
   if corners.size >= 3 {
-    prove next(corners, before) == at
     wedge_is_behind_tip(corners[before], corners[at], corners[next(corners, at)], point, toward)
   } else {
     segment_is_behind_end(corners[0], corners[corners.size - 1], point, toward)
@@ -295,7 +286,6 @@ proof fn stays_a_peak(corners: [Point], at: Int, earlier: Direction, toward: Dir
 
   before = previous(corners, at)
   if corners.size >= 3 and earlier != toward {
-    prove next(corners, before) == at
     tip_stays_ahead(corners[before], corners[at], corners[next(corners, at)], earlier, toward)
   }
 }
