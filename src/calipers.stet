@@ -134,6 +134,8 @@ pub spec fn Sides.has_no_limit(self) -> Bool {
   @length.high == F64.infinity() and @width.high == F64.infinity()
 }
 
+pub spec fn Sides.are_finite(self) -> Bool { @length.high <= 1e5 and @width.high <= 1e5 }
+
 pub spec fn Sides.are_numbers(self) -> Bool {
   @length.low >= 0.0 and @length.high >= 0.0 and @width.low >= 0.0 and @width.high >= 0.0
 }
@@ -181,6 +183,7 @@ spec fn is_between(truth: Rectangle, small: Rectangle, large: Rectangle, most_ar
 
 // The most that one side can be, if the other is at least `other`.
 fn longest_side(limit: F64, most_area: F64, other: F64) -> F64 {
+  claim not (result > limit)
   claim every side: F64, across: F64 {
     if 0.0 <= side <= limit <= 2e5
         and 0.0 <= other <= across <= 2e5
@@ -196,6 +199,13 @@ fn longest_side(limit: F64, most_area: F64, other: F64) -> F64 {
 fn Sides.admit(edit self, small: Rectangle, large: Rectangle, most_area: F64?) {
   proved require @are_numbers()
   claim @are_numbers() and (if most_area is none { @has_no_limit() })
+  claim if most_area is not none
+      and (old self).are_finite()
+      and 0.0 <= large.along <= 5e4
+      and 0.0 <= large.across <= 5e4 {
+    @are_finite()
+  }
+
   claim every truth: Rectangle {
     if (old self).hold(truth) or is_between(truth, small, large, most_area) { @hold(truth) }
   }
@@ -227,12 +237,19 @@ fn sweep(inner: Hull, widest: Hull, most_area: F64?, steps: Int) -> Sides {
   }
 
   claim result.are_numbers() and (if most_area is none { result.has_no_limit() })
+  claim if most_area is not none and is_within_10_m(widest.corners) and steps <= 1_000_000 {
+    result.are_finite()
+  }
 
   start = Point { x: steps, y: 0 }
   nothing = Interval { low: F64.infinity(), high: 0.0 }
   var on_inner = Calipers(inner, start), on_widest = Calipers(widest, start)
   var sides = Sides { length: nothing, width: nothing }
   for step in 0..steps + 1 {
+    invariant if most_area is not none and is_within_10_m(widest.corners) and steps <= 1_000_000 {
+      sides.are_finite()
+    }
+
     invariant every truth: Rectangle, done: Size {
       if done < step
           and is_near(truth, inner.corners, widest.corners, most_area, tried(done, steps)) {
@@ -241,6 +258,11 @@ fn sweep(inner: Hull, widest: Hull, most_area: F64?, steps: Int) -> Sides {
     }
 
     direction = Point { x: steps - step, y: step }
+    proof if is_within_10_m(widest.corners) and steps <= 1_000_000 {
+      breadth_is_limited(widest.corners, tried(step, steps))
+      breadth_is_limited(widest.corners, tried(step, steps).left())
+    }
+
     sides.admit(on_inner.turn_to(direction), on_widest.turn_to(direction), most_area)
   }
 
@@ -303,9 +325,14 @@ pub fn bound_sides(inner: Hull, outer: Hull?) -> Sides {
   }
 
   claim result.are_numbers() and (if outer is none { result.has_no_limit() })
+  claim if outer is some(around) and is_within_10_m(around.corners) { result.are_finite() }
 
   widest = outer else inner
   smallest = smallest_rectangle(widest)
+  proof if is_within_10_m(widest.corners) {
+    rectangle_is_limited(smallest, widest.corners, axis_of(smallest, widest.corners))
+  }
+
   most_area: F64? = if outer is none { none } else { smallest.area() }
 
   // No direction is more than 1 / steps radians from one of those that are tried.

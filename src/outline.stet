@@ -296,6 +296,9 @@ fn footprint_between(inner: [Point], outer: List<Point>?) -> (Bounds, Bounds) {
   }
 
   claim if outer is none { result.0.high is none and result.1.high is none }
+  claim if outer is some(points) and calipers.is_within_10_m(points) {
+    result.0.high is not none and result.1.high is not none
+  }
 
   inner_hull = Hull.of(inner) else panic("the inner outline has a point")
   outer_hull = if outer is some(points) { Hull.of(points) } else { none }
@@ -376,6 +379,13 @@ pub fn measure(top: View, side: View) -> Measurement {
 
   claim every micrometers: Int {
     if side.could_have_top(micrometers) { holds_top(result.height, micrometers) }
+  }
+
+  // A parcel isn't left without upper bounds for no reason.
+  claim if top.outer_points(top.shadows()) is some(points) and calipers.is_within_10_m(points) {
+    result.length.high is not none
+      and result.width.high is not none
+      and result.height == height(side)
   }
 
   // A shadow with no fence leaves every side without an upper bound.
