@@ -75,3 +75,14 @@ test "a beam that lost track is blind for as long as that's remembered"
   expect pairs(curtain.blind_over(Span { first: 90, last: 270 })) == [(9, 9)]
   expect pairs(curtain.blind_over(Span { first: 120, last: 270 })).is_empty()
 }
+
+test "beams that go unread for over 20 mm were out, though they never read anything but clear"
+    with Rig = one_box() {
+  var curtain = Curtain(:top), odometer = start_odometer()
+  curtain.run_to(3, edit odometer)
+  expect curtain.ever_out.is_empty()
+
+  while odometer.ticks < 25 * ticks_per_mm { _ = pulse.fire(:side, 0, edit odometer) }
+  curtain.sweep(beam_count, edit odometer)
+  expect pairs(curtain.ever_out) == [(0, 383)]
+}

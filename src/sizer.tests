@@ -70,6 +70,16 @@ test "dead beams on an empty belt aren't a parcel" {
   expect unwatched == [Run { first: 100, last: 139 }]
 }
 
+test "seven blind beams in a row get a warning, even if they come back, and six don't" {
+  last = each(105, 106)
+  unwatched = play(
+    [],
+    [at(30.0, :beams(:top, 100, last, :dazzled)), at(60.0, :beams(:top, 100, last, :shaded))],
+  ).1
+  expect unwatched.map(out => (Int(out.first), Int(out.last)))
+    == if last == 106 { [(100, 106)] + List<(Int, Int)>() } else { [] }
+}
+
 test "a beam that dies under a parcel neither lengthens it nor joins it to the next" {
   parcels = [box(200.0, 120.0, 75.0), box(150.0, 100.0, 40.0, front: 400.0)]
   scans = play(parcels, [at(100.0, :beams(:top, 190, 191, :dead)), at(600.0, :speed(1000))]).0
