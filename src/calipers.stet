@@ -246,10 +246,6 @@ fn sweep(inner: Hull, widest: Hull, most_area: F64?, steps: Int) -> Sides {
   var on_inner = Calipers(inner, start), on_widest = Calipers(widest, start)
   var sides = Sides { length: nothing, width: nothing }
   for step in 0..steps + 1 {
-    invariant if most_area is not none and is_within_10_m(widest.corners) and steps <= 1_000_000 {
-      sides.are_finite()
-    }
-
     invariant every truth: Rectangle, done: Size {
       if done < step
           and is_near(truth, inner.corners, widest.corners, most_area, tried(done, steps)) {
@@ -346,7 +342,6 @@ pub fn bound_sides(inner: Hull, outer: Hull?) -> Sides {
     }
   } by {
     axis = axis_of(smallest, widest.corners)
-    rectangle_is_limited(smallest, widest.corners, axis)
     nearest_step_stands_for(
       truth, along, inner.corners, widest.corners, most_area, axis, diameter, steps,
     )

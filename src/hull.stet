@@ -87,6 +87,7 @@ fn chain_of(points: [Point], is_rising: ProofOnly<Bool>) -> List<Point> {
 
   var chain = List<Point>()
   for at, point in points {
+    // The chain is finished for the points so far.
     invariant if at == 0 { chain.is_empty() } else { is_chain(chain, points[..at], is_rising) }
 
     while chain.size >= 2 and not turns_left(chain[chain.size - 2], chain[chain.size - 1], point) {

@@ -87,7 +87,6 @@ proof fn breadth_is_limited(points: [Point], toward: Direction) {
   extent_is_limited(points, toward)
   extent_is_limited(points, axis)
   extent_is_limited(points, axis.left())
-  pythagoras(axis, toward)
   breadth_after_turn(points, toward, axis, 1)
 }
 
@@ -209,7 +208,6 @@ proof fn nearest_step_stands_for(
   breadth_is_within_diameter(widest, near.left(), axis, diameter)
   breadth_is_limited(inner, along)
   breadth_is_limited(inner, along.left())
-  breadth_is_limited(inner, near)
   side_changes_little(inner, near, along, diameter, steps)
   side_changes_little(inner, near.left(), along.left(), diameter, steps)
   side_changes_little(widest, along, near, diameter, steps)

@@ -36,10 +36,9 @@ proof fn products(a: Int, b: Int, c: Int, d: Int, e: Int, f: Int) {
 
   m = 1_000_000
 
-  // Each of the three products is split in the same way.
-  split(a, b, a / m, a % m, a / m * b, a % m * b)
-  split(c, d, c / m, c % m, c / m * d, c % m * d)
-  split(e, f, e / m, e % m, e / m * f, e % m * f)
+  split(a, b, a / m, a % m, a / m * b, a % m * b)  // the left side
+  split(c, d, c / m, c % m, c / m * d, c % m * d)  // the first term on the right
+  split(e, f, e / m, e % m, e / m * f, e % m * f)  // the second
   add_halves(a / m * b, a % m * b, c / m * d, c % m * d, e / m * f, e % m * f)
 }
 
