@@ -283,6 +283,16 @@ test "following the edges bounds a footprint on a fast belt more closely than fu
   expect found.width.spread() < plain.width.spread()
 }
 
+test "the scan keeps up with a fast belt, as full sweeps do" {
+  fast = [at(0.0, :speed(each(1200, 2000)))]
+  parcel = box(300.0, 200.0, 100.0, turn: 20.0)
+  expect measure_by_full_sweeps(parcel, fast).largest() is not none
+
+  (scans, unwatched) = play([parcel], fast)
+  expect scans.size == 1 and unwatched.is_empty()
+  expect scans[0].fits(parcel) and scans[0].measurement.largest() is not none
+}
+
 // A stopped belt, on which a box covers top beams 100 to 199 and side beams 0 to 49.
 type StillRig { has_box: Bool = false, pulses: Int = 0, near_edges: Int = 0 }
 
