@@ -139,8 +139,8 @@ fn Scan.fits(self, parcel: Parcel) -> Bool {
   @measurement.holds(length, width, height) and (height < 767.0 or @measurement.height.high is none)
 }
 
-// At worst, when both frames meet long edges at once, a beam waits 27 ms to be swept.
-const safe_speed = 700
+// README.md promises that the scan keeps up with this, whatever is on the belt.
+const safe_speed = 2000
 
 fn check_random_parcel(seed: Int) {
   var rng = random.new(seed)
@@ -150,8 +150,7 @@ fn check_random_parcel(seed: Int) {
   (scans, unwatched) = play([parcel], events)
   for scan in scans { expect scan.fits(parcel) }
 
-  is_tall = parcel.parts.any(part => part.height > 400.0)
-  if odd_parcels.is_mild(events, top_speed: if is_tall { safe_speed } else { 1000 }) {
+  if odd_parcels.is_mild(events, top_speed: safe_speed) {
     expect scans.size == 1 and unwatched.is_empty()
     if odd_parcels.is_in_view(parcel, events) { expect scans[0].measurement.largest() is not none }
   } else if scans.size != 1 {
@@ -244,13 +243,51 @@ test "whatever goes wrong, each parcel in a close line is within its own bounds"
   expect mild >= 15  // About a fifth are, and the checks on those are the strictest.
 }
 
-test "a tall parcel outruns the scan sooner, which costs it nothing but its upper bounds" {
+// A beam that has just died looks like a shadow with two edges, so a comb of them puts nearly
+// every beam near an edge.
+fn comb_of_dying_beams(edit rng: random.Rng, place: F64) -> List<Event> {
+  var events = List<Event>()
+  for frame in rig.Frame.all {
+    for tooth in 0..rig.beam_count / 12 {
+      beam = tooth * 12 + rng.below(6)
+      events.push(at(place, :beams(frame, beam, beam, :dead)))
+    }
+  }
+
+  events
+}
+
+test "however many edges there are to follow, no working beam is left unread" {
+  set_time_limit(120s)
+  for seed in 0..60 {
+    var rng = random.new(seed)
+    parcels = random_line(edit rng).parcels
+    back = parcels[parcels.size - 1].back()
+    var events = [at(0.0, :speed(safe_speed))] + List<Event>()
+    for _ in 0..rng.below(6) {
+      events.push(at(draw(edit rng, 0.0, back), :speed(rng.between(700, safe_speed))))
+    }
+
+    if rng.chance(0.5) {
+      place = draw(edit rng, 30.0, back)
+      events += comb_of_dying_beams(edit rng, place)
+    }
+
+    (scans, unwatched) = play(parcels, events)
+    expect scans.size == parcels.size and unwatched.is_empty()
+    for index, scan in scans {
+      expect scan.fits(parcels[index]) and scan.names_blind_beams(parcels[index], events)
+    }
+  }
+}
+
+test "tall parcels that outrun the scan lose nothing but their upper bounds" {
   parcels = [box(240.0, 700.0, 750.0), box(260.0, 700.0, 750.0, front: 350.0)]
-  speed = each(safe_speed, 1100)
+  speed = each(700, 1100, safe_speed, 3000)
   (scans, unwatched) = play(parcels, [at(0.0, :speed(speed))])
   expect scans.size == 2 and scans[0].fits(parcels[0]) and scans[1].fits(parcels[1])
-  expect scans.all(scan => scan.measurement.largest() is not none) == (speed == safe_speed)
-  expect unwatched.is_empty() == (speed == safe_speed)
+  expect scans.all(scan => scan.measurement.largest() is not none) == (speed <= safe_speed)
+  expect unwatched.is_empty() == (speed <= safe_speed)
 }
 
 test "a parcel that reaches the side frame's top beam has no upper bound on its height" {
