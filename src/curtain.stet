@@ -166,12 +166,16 @@ fn Curtain.scan(edit self, beam: Beam, edit odometer: Odometer) {
   if state is :out { @ever_out.set(beam, true) }
 }
 
+// The most belt, in ticks, that the other beams are kept waiting while edges are followed.
+const longest_follow = 3
+
 // Rescans the beams around each edge of the shadow, and follows any edge that has moved. Returns
 // how many it pulsed, which is each beam at most once.
 pub fn Curtain.follow_edges(edit self, edit odometer: Odometer) -> Size {
   proved require @is_behind(odometer)
   claim @is_behind(odometer) and odometer.ticks >= old odometer.ticks
 
+  until = odometer.ticks + longest_follow
   var done = Beams(), count = 0
   loop {
     var due = beams.near(@dark, @clear).without(done)
@@ -181,6 +185,7 @@ pub fn Curtain.follow_edges(edit self, edit odometer: Odometer) -> Size {
       @scan(beam, edit odometer)
       done.set(beam, true)
       count += 1
+      if odometer.ticks >= until { return count }
     }
   }
 }

@@ -4,7 +4,7 @@ import ./curtain { Curtain }
 import ./history { parcel_spacing }
 import ./outline { View, widest_opening }
 import ./pulse { Odometer }
-import ./rig { Rig, beam_pitch, ticks_per_mm }
+import ./rig { Rig, beam_count, beam_pitch, ticks_per_mm }
 import ./size { Measurement }
 import ./track { longest_gap }
 
@@ -12,13 +12,23 @@ import ./track { longest_gap }
 const least_sweep = 8
 const settle_every = 10 * ticks_per_mm
 
+// At this pace a sweep goes round in 16 mm of belt. With a wait for each frame's edges, that's
+// still within `longest_gap`.
+const sweeps_per_tick = beam_count / (16 * ticks_per_mm)
+
 // How far a parcel could extend beyond the belt that its shadows surely cover.
 const margin = longest_gap + 1 + widest_opening / 2
 
 // `blind_top` and `blind_side` are the beams that had to be worked around.
 pub data Scan { measurement: Measurement, blind_top: Beams, blind_side: Beams }
 
-type Sizer { odometer: Odometer, top: Curtain, side: Curtain }
+type Sizer {
+  odometer: Odometer,
+  top: Curtain,
+  side: Curtain,
+  // How many beams the sweeps are ahead of the belt. It's a tick's worth at most.
+  lead: Int = 0,
+}
   claim @top.is_behind(@odometer) and @side.is_behind(@odometer)
 
 fn Sizer.new() -> Sizer {
@@ -26,14 +36,22 @@ fn Sizer.new() -> Sizer {
 }
 
 // The side frame rests until the top one sees something, which leaves it time for a full sweep.
-// Each sweep is in proportion to the edges, so that no number of edges can starve it.
+// Each sweep is in proportion to the edges, so that no number of edges can starve it, and then goes
+// on until it has caught up with the belt.
 fn Sizer.scan_round(edit self) {
   if not @top.sees_something() { return @top.sweep(least_sweep, edit @odometer) }
 
+  start = @odometer.ticks
   near_edges = @top.follow_edges(edit @odometer) + @side.follow_edges(edit @odometer)
-  share = max(near_edges / 3, least_sweep)
-  @top.sweep(share, edit @odometer)
-  @side.sweep(share, edit @odometer)
+  var share = max(near_edges / 3, least_sweep), swept = @lead
+  while share > 0 {
+    @top.sweep(share, edit @odometer)
+    @side.sweep(share, edit @odometer)
+    swept += share
+    share = min((@odometer.ticks - start) * sweeps_per_tick, beam_count) - swept
+  }
+
+  @lead = min(-share, sweeps_per_tick)
 }
 
 // Measures the first parcel, if both frames have seen all of it and no other shadow can join it.

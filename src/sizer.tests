@@ -127,8 +127,9 @@ test "parcels 70 mm apart are measured apart" {
 }
 
 test "a belt that outruns the scan gives no upper bound" {
-  scans = play([box(400.0, 300.0, 75.0, turn: 20.0)], [at(0.0, :speed(5000))]).0
-  expect scans.size > 0
+  speed = each(2700, 5000)
+  (scans, unwatched) = play([box(400.0, 300.0, 75.0, turn: 20.0)], [at(0.0, :speed(speed))])
+  expect not unwatched.is_empty() and (scans.size > 0) == (speed == 2700)
   expect scans.all(scan => scan.measurement.largest() is none)
 }
 
@@ -283,7 +284,7 @@ test "however many edges there are to follow, no working beam is left unread" {
 
 test "tall parcels that outrun the scan lose nothing but their upper bounds" {
   parcels = [box(240.0, 700.0, 750.0), box(260.0, 700.0, 750.0, front: 350.0)]
-  speed = each(700, 1100, safe_speed, 3000)
+  speed = each(700, 1100, safe_speed, 2700)
   (scans, unwatched) = play(parcels, [at(0.0, :speed(speed))])
   expect scans.size == 2 and scans[0].fits(parcels[0]) and scans[1].fits(parcels[1])
   expect scans.all(scan => scan.measurement.largest() is not none) == (speed <= safe_speed)
