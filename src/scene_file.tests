@@ -30,6 +30,12 @@ test "an event is at power-on, between parcels, or measured from the last one's 
   ]
 }
 
+test "an event is halfway between two parcels, even if their gap is set after it" {
+  played = parse("box 100x100x10\ndead top 170-215\ngap 60\nbox 50x50x50")
+  expect played.parcels[0].back() == 250.0 and played.parcels[1].front == 310.0
+  expect played.events[0].at == 280.0
+}
+
 table mistakes(row: Int) -> (Str, Str) {
   0    => ("crate 1x1x1", "crate isn't something that a scene can have")
   1    => ("box 10x10", "expected LENGTHxWIDTHxHEIGHT")
