@@ -36,6 +36,42 @@ test "an event is halfway between two parcels, even if their gap is set after it
   expect played.events[0].at == 280.0
 }
 
+type Line = parcel(turn: u8) | part(along: i8) | gap(u8) | event
+
+test "whatever the order of the lines, each event is halfway across its gap" (lines: List<Line>) {
+  var text = "", parcel_count = 0, last_gap = 300.0, parcels_before = List<Int>()
+  for line in lines {
+    match line {
+      :parcel(turn) => {
+        text.add("box 100x50x10 turn={turn}\n")
+        parcel_count += 1
+      }
+      :part(along) => if parcel_count > 0 { text.add("and box 200x30x10 along={along}\n") }
+      :gap(mm) => {
+        text.add("gap {mm}\n")
+        last_gap = F64(mm)
+      }
+      :event => {
+        text.add("stop 1\n")
+        parcels_before.push(parcel_count)
+      }
+    }
+  }
+
+  Scene { parcels, events } = parse(text)
+  expect events.size == parcels_before.size
+  for index, count in parcels_before {
+    if count == 0 {
+      expect events[index].at == 0.0
+      continue
+    }
+
+    back = parcels[count - 1].back()
+    next_front = parcels.get(count)?.front else (back + last_gap)
+    expect (events[index].at - (back + next_front) / 2.0).abs() < 1e-6
+  }
+}
+
 table mistakes(row: Int) -> (Str, Str) {
   0    => ("crate 1x1x1", "crate isn't something that a scene can have")
   1    => ("box 10x10", "expected LENGTHxWIDTHxHEIGHT")
