@@ -90,18 +90,30 @@ fn Words.action(edit self, keyword: Str) -> Action {
   }
 }
 
-type Builder { parcels: List<Parcel> = [], events: List<Event> = [], gap: F64 = 300.0 }
+// An event is only placed once every line is read, since later ones can move the gap that it's in.
+type Cue { parcels_before: Size, distance: Int?, action: Action }
 
-// Halfway across the gap that follows the last parcel, or power-on if there's none.
-fn Builder.cursor(self) -> F64 {
-  last = @parcels.last() else return 0.0
-  last.back() + @gap / 2.0
+type Builder { parcels: List<Parcel> = [], cues: List<Cue> = [], gap: F64 = 300.0 }
+
+fn Builder.next_front(self) -> F64 {
+  last = @parcels.last() else return first_front
+  last.back() + @gap
+}
+
+// A cue's distance is from the front of the parcel before it, or from power-on if there's none.
+// Without one, it's halfway across the gap that follows that parcel.
+fn Builder.place(self, cue: Cue) -> F64 {
+  before = @parcels[..cue.parcels_before].last() else return F64(cue.distance else 0)
+  if cue.distance is some(distance) { return before.front + F64(distance) }
+
+  next_front = @parcels.get(cue.parcels_before)?.front else @next_front()
+  (before.back() + next_front) / 2.0
 }
 
 fn Builder.add_parcel(edit self, shape: Shape, edit words: Words) {
   part = words.part(shape)
   turn = F64(words.option("turn", -360, 360) else 0)
-  front = if @parcels.is_empty() { first_front } else { @cursor() + @gap / 2.0 }
+  front = @next_front()
   @parcels.push(Parcel { parts: [part], front, turn, shift: words.offset("shift") })
 }
 
@@ -111,16 +123,6 @@ fn Builder.add_part(edit self, edit words: Words) {
   part = words.part(shape)
   edit parcel = @parcels.last() else fail Mistake { message: "there's no parcel to add to" }
   parcel.parts.push(Part { ..part, along: words.offset("along"), across: words.offset("across") })
-}
-
-fn Builder.add_event(edit self, action: Action, edit words: Words) {
-  at = if words.option("at", 0, longest_mm) is some(distance) {
-    (@parcels.last()?.front else 0.0) + F64(distance)
-  } else {
-    @cursor()
-  }
-
-  @events.push(Event { at, action })
 }
 
 fn Builder.add_line(edit self, line: Str) {
@@ -134,7 +136,8 @@ fn Builder.add_line(edit self, line: Str) {
     @gap = F64(words.number("the gap", 0, longest_mm))
   } else {
     action = words.action(keyword)
-    @add_event(action, edit words)
+    distance = words.option("at", 0, longest_mm)
+    @cues.push(Cue { parcels_before: @parcels.size, distance, action })
   }
 
   words.finish()
@@ -150,5 +153,6 @@ pub fn parse(text: Str) -> Scene {
     }
   }
 
-  Scene { parcels: builder.parcels, events: builder.events }
+  events = builder.cues.map(cue => Event { at: builder.place(cue), action: cue.action })
+  Scene { parcels: builder.parcels, events }
 }
