@@ -54,6 +54,12 @@ fn Odometer.update(edit self, count: u16) {
 pub fn fire(frame: Frame, beam: Beam, edit odometer: Odometer) -> Reading {
   claim odometer.ticks >= old odometer.ticks
 
+  // The odometer goes on by just what the encoder did, however many pulses there are meanwhile.
+  claim last Rig.encoder() returned count
+    and odometer.count == count
+    and odometer.ticks
+      == old odometer.ticks + (Int(count) - Int(old odometer.count)).floor_mod(65536)
+
   // The reading comes from three samples of this one beam, with its emitter off, on and off.
   claim before Rig.sample(sampled_frame, sampled_beam, is_lit) {
     sampled_frame == frame and sampled_beam == beam and is_lit == (Rig.sample.calls.size == 1)
