@@ -29,9 +29,19 @@ pub fn Measurement.allows(self, size: Dimensions) -> Bool {
 }
 
 pub fn Measurement.smallest(self) -> Dimensions {
+  // A class is refused if this is outside it, so it mustn't be below the bounds.
+  claim result.length == @length.low and result.width == @width.low and result.height == @height.low
+
   Dimensions { length: @length.low, width: @width.low, height: @height.low }
 }
 
 pub fn Measurement.largest(self) -> Dimensions? {
+  // Nor may this be above them, or be missing if they're all there.
+  claim if result is some(size) {
+    @length.high == size.length and @width.high == size.width and @height.high == size.height
+  } else {
+    @length.high is none or @width.high is none or @height.high is none
+  }
+
   Dimensions { length: try @length.high, width: try @width.high, height: try @height.high }
 }
