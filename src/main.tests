@@ -39,6 +39,19 @@ test "a parcel with no class has no price, and the exit code is 1" with scenario
   })
 }
 
+test "each parcel gets its own price, and an earlier one with no class still makes it 1"
+    with scenarios {
+  with_tool(() => {
+    ran = play("box 200x200x200\nbox 150x150x100\nbox 50x50x50")
+    expect ran.exit_code == 1
+    expect ran.stdout.lines().filter(line => line.starts_with("  class")) == [
+      "  class   none: too large for every class",
+      "  class   Large, price 9.00",
+      "  class   Small, price 4.20",
+    ]
+  })
+}
+
 test "dead beams cost a parcel its class if they leave it in doubt" with scenarios {
   with_tool(() => {
     expect play("box 100x100x72").stdout.ends_with("Small, price 4.20\n")

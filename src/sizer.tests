@@ -126,6 +126,22 @@ test "parcels 70 mm apart are measured apart" {
   expect scans[2].measurement.holds(90.0, 90.0, 200.0)
 }
 
+test "a shadow within 60 mm is waited for, however long it is, and measured with the first" {
+  scans = play([box(100.0, 80.0, 30.0), box(300.0, 80.0, 50.0, front: each(160.0, 205.0))]).0
+  expect scans.size == 1 and scans[0].measurement.height.holds(50.0)
+}
+
+// The idle belt is forgotten every 10 mm, so the fronts try each millimeter of that.
+test "the record reaches back to a parcel that arrives after nearly 20 mm went unread" {
+  front = F64(each(50..60))
+  glare = [
+    at(front - 17.5, :beams(:top, 0, 383, :dazzled)),
+    at(front - 0.1, :beams(:top, 0, 383, :shaded)),
+  ]
+  found = measure(box(100.0, 80.0, 30.0, front: front), glare)
+  expect found.holds(100.0, 80.0, 30.0) and found.largest() is not none
+}
+
 test "a belt that outruns the scan gives no upper bound" {
   speed = each(2700, 5000)
   (scans, unwatched) = play([box(400.0, 300.0, 75.0, turn: 20.0)], [at(0.0, :speed(speed))])
