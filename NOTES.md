@@ -1,9 +1,11 @@
 # Notes
 
 ## Open questions about the spec
-- **How fine a part has to be measured?** No set of beams can see a needle that passes between two of them. The bounds are for parcels whose parts are at least 30 mm long and wide, with no corner sharper than a right angle. They may be as flat as an envelope.
-- **When is a dark beam dead?** It looks just like a thin parcel until it comes back. One that's dark at power-on, or for more than 3 m of belt, is dead. One that goes dark and comes back sooner is taken to have seen a parcel, so a loose contact isn't covered.
-- **What does a price table hold?** Limits on the longest, middle and shortest side and on their total. A parcel belongs to the cheapest class that it fits.
+- **How fine a part has to be measured?** No set of beams can see a needle that passes between two of them. The bounds are for parcels whose parts are at least 30 mm long and wide, with no corner sharper than a right angle. They may be as flat as an envelope. Finer parts can get a wrong class with no warning: a 10 mm rod that runs along six dead beams is missed, and so is the height of a 3 mm board that stands across a belt at 1,000 mm/s, or of a 12 mm one at 2,000. A finer limit would mean working around fewer dead beams, and a slower belt.
+- **When is a dark beam dead?** It looks just like a thin parcel until it comes back. One that's dark at power-on, or for more than 3 m of belt, is dead. One that goes dark and comes back sooner is taken to have seen a parcel, so a loose contact breaks rule 3: it can make up a parcel, or lengthen one. No scene can bring a dead beam back. Ignoring a shadow on a single beam would cover most of that, but would also ignore a real wire or aerial.
+- **How close may parcels be?** They're measured and priced as one, with no warning, if the shadows that were seen of them are less than 60 mm apart. The alternative is to give no class if empty belt was seen within a parcel.
+- **Can the belt rock back as it stops?** It's taken never to run backward. One tick back would count as 32 m forward, so the parcel in the frame would be lost, with a warning.
+- **What does a price table hold?** Limits on the longest, middle and shortest side and on their total. A parcel belongs to the cheapest class that it fits. Any other column, such as a weight or a girth, is ignored, and could be refused instead.
 
 ## Rules that must always hold
 1. My parcel's true size is between the bounds that are printed.
@@ -14,13 +16,12 @@
 6. Room light is never taken for a beam, or for a shadow.
 
 ## Other rules
-- Of two classes at one price, the one in the earlier row is given.
+- Of two classes at one price, the one in the earlier row is given. Each row is a class of its own, even if it shares a name and a price, so bounds that run from one to the other get neither.
 - A price table is refused if it has no classes, or a row's limits don't go down from longest to shortest.
 - A parcel with a missing upper bound gets no class, even from a row that has no limits.
 - If the length has no upper bound, neither has the height, since the highest part may have been missed.
 - If rectangles that lie different ways are nearly equal in area, as around a triangle, the bounds cover them all.
-- Parcels are measured as one if the shadows that were seen of them are less than 60 mm apart.
 - A parcel is printed about 110 mm after it leaves the top frame. If a top beam has just died, that waits for up to 3 m of belt, until the beam is known to be dead.
 - A beam is blind for a parcel if more than 20 mm of it passed with no usable reading. It's used again once it reads clear.
 - The run ends with a warning if seven or more top beams in a row were each blind at some time.
-- The belt never runs backward.
+- A scene isn't checked for sense. A parcel that's beside the belt goes unseen, and a part that's 60 mm or more behind the rest is measured as a parcel of its own.
