@@ -12,8 +12,8 @@ import ./track { longest_gap }
 const least_sweep = 8
 const settle_every = 10 * ticks_per_mm
 
-// At this pace a sweep goes round in 16 mm of belt. With a wait for each frame's edges, that's
-// still within `longest_gap`.
+// At this pace a sweep goes round in 16 mm of belt. A wait for each frame's edges adds 3 mm, and
+// `lead` and the rounding to ticks 1 mm, which is still within `longest_gap`.
 const sweeps_per_tick = beam_count / (16 * ticks_per_mm)
 
 // How far a parcel could extend beyond the belt that its shadows surely cover.
@@ -43,15 +43,17 @@ fn Sizer.scan_round(edit self) {
 
   start = @odometer.ticks
   near_edges = @top.follow_edges(edit @odometer) + @side.follow_edges(edit @odometer)
-  var share = max(near_edges / 3, least_sweep), swept = @lead
-  while share > 0 {
-    @top.sweep(share, edit @odometer)
-    @side.sweep(share, edit @odometer)
-    swept += share
-    share = min((@odometer.ticks - start) * sweeps_per_tick, beam_count) - swept
+  share = max(near_edges / 3, least_sweep)
+  var swept = 0, lead = 0
+  while swept < share or (lead < 0 and swept < beam_count) {
+    // The frames take turns beam by beam, so that neither waits for the other's sweep.
+    @top.sweep(1, edit @odometer)
+    @side.sweep(1, edit @odometer)
+    swept += 1
+    lead = @lead + swept - (@odometer.ticks - start) * sweeps_per_tick
   }
 
-  @lead = min(-share, sweeps_per_tick)
+  @lead = lead.clamp(0, sweeps_per_tick)
 }
 
 // Measures the first parcel, if both frames have seen all of it and no other shadow can join it.

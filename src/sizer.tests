@@ -143,9 +143,9 @@ test "the record reaches back to a parcel that arrives after nearly 20 mm went u
 }
 
 test "a belt that outruns the scan gives no upper bound" {
-  speed = each(2700, 5000)
+  speed = each(2800, 5000)
   (scans, unwatched) = play([box(400.0, 300.0, 75.0, turn: 20.0)], [at(0.0, :speed(speed))])
-  expect not unwatched.is_empty() and (scans.size > 0) == (speed == 2700)
+  expect not unwatched.is_empty() and (scans.size > 0) == (speed == 2800)
   expect scans.all(scan => scan.measurement.largest() is none)
 }
 
@@ -276,7 +276,9 @@ fn comb_of_dying_beams(edit rng: random.Rng, place: F64) -> List<Event> {
 
 test "however many edges there are to follow, no working beam is left unread" {
   set_time_limit(120s)
-  for seed in 0..60 {
+
+  // With the last two seeds, there's no time for one frame to wait while the other sweeps.
+  for seed in List.filled_by(60, seed => seed) + [398, 499] {
     var rng = random.new(seed)
     parcels = random_line(edit rng).parcels
     back = parcels[parcels.size - 1].back()
