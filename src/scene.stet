@@ -23,7 +23,7 @@ pub type Parts = List<Part> where it.size > 0
 // `turn` is in degrees from the belt's direction, and `shift` is from the belt's center line.
 pub data Parcel { parts: Parts, front: F64, turn: F64 = 0.0, shift: F64 = 0.0 }
 
-pub type Condition = dead | dim | dazzled | shaded
+pub type Condition = dead | dim | revived | dazzled | shaded
 pub type Speed = Int where 1 <= it <= 5000  // millimeters per second
 
 pub type Action =

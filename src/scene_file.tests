@@ -30,6 +30,13 @@ test "an event is at power-on, between parcels, or measured from the last one's 
   ]
 }
 
+test "beams are revived with the frames, ranges and timing of dead ones" {
+  expect parse("revived top 192\nbox 100x100x10\nrevived side 5-7 at=40").events == [
+    Event { at: 0.0, action: :beams(:top, 192, 192, :revived) },
+    Event { at: 190.0, action: :beams(:side, 5, 7, :revived) },
+  ]
+}
+
 test "an event is halfway between two parcels, even if their gap is set after it" {
   played = parse("box 100x100x10\ndead top 170-215\ngap 60\nbox 50x50x50")
   expect played.parcels[0].back() == 250.0 and played.parcels[1].front == 310.0

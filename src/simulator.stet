@@ -47,6 +47,7 @@ fn Channel.enter(edit self, condition: Condition) {
   match condition {
     :dead => @strength = 0
     :dim => @strength = min(@strength, dim_strength)
+    :revived => @strength = full_strength
     :dazzled => @is_dazzled = true
     :shaded => @is_dazzled = false
   }

@@ -36,6 +36,18 @@ test "beams can be dead, dim or dazzled"
   expect read_at(6, :top, [3]) == [:clear]
 }
 
+test "dead and dim beams can be revived, and a dazzled one stays dazzled"
+    with Rig = one_box([
+      Event { at: 0.0, action: :beams(:top, 1, 1, :dead) },
+      Event { at: 0.0, action: :beams(:top, 2, 2, :dim) },
+      Event { at: 0.0, action: :beams(:top, 3, 3, :dazzled) },
+      Event { at: 0.0, action: :beams(:top, 5, 5, :dead) },
+      Event { at: 5.0, action: :beams(:top, 1, 4, :revived) },
+    ]) {
+  expect read_at(4, :top, [1, 2, 3, 4, 5]) == [:dark, :unsure, :unsure, :clear, :dark]
+  expect read_at(6, :top, [1, 2, 3, 4, 5]) == [:clear, :clear, :unsure, :clear, :dark]
+}
+
 test "the encoder stands still during a stop"
     with Rig = one_box([Event { at: 0.0, action: :stop(30ms) }]) {
   for _ in 0..10_000 { _ = Rig.sample(:top, 0, false) }
