@@ -3,12 +3,20 @@ import server/scenarios { CommandResult, run_command }
 
 const heading = "class,price,longest,middle,shortest,total\n"
 
+const market = "{heading}Flat,2.10,340,250,30,\nSize 60,7.50,,,,600\nSize 80,8.50,,,,800\n"
+  + "Size 100,10.50,,,,1000\nSize 120,12.00,,,,1200\nSize 160,17.00,1000,,,1600\n"
+
 fn with_tool(scene: fn()) {
   table_text = "{heading}Small,4.20,,,,300\nLarge,9,,,,500\n"
   scenarios.run(
     main,
     autostart: false,
-    files: [("prices", table_text), ("empty", heading), ("belt", "box 100x80x50 turn=30\n")],
+    files: [
+      ("prices", table_text),
+      ("market", market),
+      ("empty", heading),
+      ("belt", "box 100x80x50 turn=30\n"),
+    ],
     scene,
   )
 }
@@ -70,6 +78,30 @@ test "a belt that couldn't be watched isn't reported as empty" with scenarios {
       stdout: "no parcel was measured\n"
         + "warning: a parcel could have passed unseen at top beams 170-215\n",
     }
+  })
+}
+
+fn play_at_market(text: Str) -> CommandResult { run_command("--prices market", input: text) }
+
+test "a loose contact on an empty belt is a warning, and no parcel" with scenarios {
+  with_tool(() => {
+    expect play_at_market("dead top 192 at=100\nrevived top 192 at=250\n") == CommandResult {
+      exit_code: 1,
+      stdout: "warning: top beam 192 may have a loose contact\nno parcel was measured\n",
+    }
+  })
+}
+
+fn refused_parcel(reason: Str) -> CommandResult {
+  CommandResult { exit_code: 1, stdout: "parcel 1\n  class   none: {reason}\n" }
+}
+
+test "a parcel isn't measured with the shadow of a loose contact" with scenarios {
+  (beam, end) = each(("side beam 300", 200), ("top beam 192", 350))
+  name = beam.replace("beam ", "")
+  with_tool(() => {
+    expect play_at_market("box 200x150x100\ndead {name} at=100\nrevived {name} at={end}\n")
+      == refused_parcel("{beam} may have a loose contact")
   })
 }
 
