@@ -260,6 +260,59 @@ test "whatever goes wrong, each parcel in a close line is within its own bounds"
   expect mild >= 15  // About a fifth are, and the checks on those are the strictest.
 }
 
+// A beam that's dark from one place on the belt to another, whatever is there.
+data Fault { frame: rig.Frame, beam: rig.Beam, from: F64, to: F64 }
+
+fn Fault.events(self) -> List<Event> {
+  lag = F64(rig.offset(@frame) / ticks_per_mm)
+  [
+    at(@from + lag, :beams(@frame, @beam, @beam, :dead)),
+    at(@to + lag, :beams(@frame, @beam, @beam, :revived)),
+  ]
+}
+
+// Whether the scan has to tell it from a parcel: none comes near its beam or the two beside it,
+// either at all or for a stretch of 10 mm. A beam may go unread for 20 mm at either end of that.
+fn Fault.stands_out(self, parcels: [Parcel]) -> Bool {
+  solids = parcels.flat_map(parcel => parcel.solids())
+  var alone = 0, is_touched = false
+  for mm in -20..=((@to - @from).to_int_clamped(0, 3000) + 20) {
+    is_near = solids.any(solid => [-1, 0, 1].any(step => {
+      solid.blocks(@frame, @from + F64(mm), F64(rig.position(@beam + step) / ticks_per_mm))
+    }))
+
+    alone = if is_near { 0 } else { alone + 1 }
+    if alone > 20 + 10 + 40 { return true }
+    is_touched = is_touched or is_near
+  }
+
+  not is_touched
+}
+
+// Any beam with two neighbors, for a moment or for the length of a few parcels.
+fn random_fault(edit rng: random.Rng, parcels: [Parcel]) -> Fault {
+  loop {
+    from = draw(edit rng, 30.0, (parcels.last()?.back() else 0.0) + 100.0)
+    most = rng.choice([3.0, 30.0, 300.0, 900.0]) else panic("there are choices")
+    frame: rig.Frame = if rng.chance(0.6) { :top } else { :side }
+    fault = Fault { frame, beam: rng.between(1, 382), from, to: from + draw(edit rng, 0.1, most) }
+    if fault.stands_out(parcels) { return fault }
+  }
+}
+
+fn check_loose_contact(seed: Int) {
+  var rng = random.new(seed)
+  parcels = copy random_line(edit rng).parcels[..rng.below(3)]
+  fault = random_fault(edit rng, parcels)
+  scans = play(parcels, [at(0.0, :speed(rng.between(400, safe_speed)))] + fault.events()).0
+  expect fit_in_order(scans, parcels)
+}
+
+test "wherever a contact comes loose, whatever is measured is a real parcel at its true size" {
+  set_time_limit(120s)
+  for seed in 0..200 { check_loose_contact(seed) }
+}
+
 // A beam that has just died looks like a shadow with two edges, so a comb of them puts nearly
 // every beam near an edge.
 fn comb_of_dying_beams(edit rng: random.Rng, place: F64) -> List<Event> {
