@@ -6,6 +6,7 @@ import ./beams { Beams }
 import ./history { History, Shadow }
 import ./pulse { Odometer, Reading }
 import ./rig { Beam, Frame, beam_count }
+import ./ticks { Ticks }
 import ./track { Span, Track }
 
 pub type Curtain {
@@ -14,6 +15,8 @@ pub type Curtain {
   // The tracks' states again, as bits, for finding edges.
   clear: Beams,
   dark: Beams,
+  // The beams whose latest reading was unsure.
+  unsure: Beams,
   next_to_sweep: Beam = 0,
   pub readonly history: History,
   // The history is complete from this tick on.
@@ -133,10 +136,22 @@ pub fn Curtain.new(frame: Frame) -> Curtain {
     tracks: [unread; beam_count],
     clear: Beams(),
     dark: Beams(),
+    unsure: Beams(),
     history: History(),
     kept_from: unread.cleared_at,
     ever_out: Beams(),
     latest: proof_only(power_on),
+  }
+}
+
+// A track passes over a few unsure readings, so the belt that they were taken on is noted here.
+fn Curtain.note_doubt(edit self, beam: Beam, reading: Reading, tick: Int) {
+  is_unsure = reading is :unsure
+  if is_unsure == @unsure.has(beam) { return }
+
+  @unsure.set(beam, is_unsure)
+  if not is_unsure and @tracks[beam].last_usable() is some(first) and first < tick {
+    @history.add_doubt(beam, Span { first, last: tick })
   }
 }
 
@@ -152,6 +167,7 @@ fn Curtain.scan(edit self, beam: Beam, edit odometer: Odometer) {
 
   // Both frames name a place on the belt by the tick at which it passed the top frame.
   tick = odometer.ticks - rig.offset(@frame)
+  @note_doubt(beam, reading, tick)
   @readings = proof_only(@readings.with_key((beam, reading, tick)))
   @latest = proof_only(tick)
   if @tracks[beam].record(reading, tick) is some(stretch) {
@@ -253,6 +269,27 @@ pub fn Curtain.blind_over(self, span: Span) -> Beams {
   }
 
   blind
+}
+
+// The remembered belt on which a beam kept track, with no unsure reading.
+pub fn Curtain.usable_ticks(self, beam: Beam) -> Ticks {
+  var usable = Ticks(Span { first: @kept_from, last: @tracks[beam].cleared_at - 1 })
+  for doubt in @history.doubts[beam] { usable.remove(doubt) }
+  for gap in @history.gaps[beam] {
+    if history.is_too_long(gap) { usable.remove(gap) }
+  }
+
+  usable
+}
+
+// The part of that on which it read clear.
+pub fn Curtain.clear_ticks(self, beam: Beam) -> Ticks {
+  var clear = @usable_ticks(beam)
+  for shadow in @history.shadows {
+    if shadow.beam == beam { clear.remove(shadow.possible) }
+  }
+
+  clear
 }
 
 // Drops everything that ended before `tick`.

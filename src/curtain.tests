@@ -86,3 +86,31 @@ test "beams that go unread for over 20 mm were out, though they never read anyth
   curtain.sweep(beam_count, edit odometer)
   expect pairs(curtain.ever_out) == [(0, 383)]
 }
+
+// The places, of every 10 mm from 5 to 155, that aren't in the set.
+fn missing(set: Ticks) -> List<Int> {
+  List.filled_by(16, step => 5 + 10 * step).filter(mm => not set.has(mm * ticks_per_mm))
+}
+
+test "a beam doesn't read clear where it's shaded, dead or dazzled, however briefly"
+    with Rig = one_box([
+      Event { at: 20.0, action: :beams(:top, 1, 1, :dazzled) },
+      Event { at: 30.0, action: :beams(:top, 1, 1, :shaded) },
+      Event { at: 20.0, action: :beams(:top, 2, 2, :dim) },
+      Event { at: 50.0, action: :beams(:top, 2, 2, :revived) },
+      Event { at: 140.0, action: :beams(:top, 3, 3, :dead) },
+      Event { at: 60.0, action: :beams(:top, 190, 190, :dazzled) },
+      Event { at: 70.0, action: :beams(:top, 190, 190, :shaded) },
+    ]) {
+  var curtain = Curtain(:top), odometer = start_odometer()
+  curtain.run_to(160, edit odometer)
+  expect missing(curtain.clear_ticks(0)) == []
+  expect missing(curtain.clear_ticks(1)) == [25]
+  expect missing(curtain.clear_ticks(2)) == [25, 35, 45]
+  expect missing(curtain.clear_ticks(3)) == [145, 155]
+  expect missing(curtain.clear_ticks(190)) == [35, 45, 55, 65, 75, 85, 95, 105, 115, 125]
+  expect missing(curtain.usable_ticks(190)) == [65]
+
+  curtain.forget_before(40 * ticks_per_mm)
+  expect missing(curtain.clear_ticks(1)) == [5, 15, 25, 35] and curtain.history.doubts[1].is_empty()
+}

@@ -39,6 +39,15 @@ pub fn Track.new(power_on: Int) -> Track {
   Track { state: :out, cleared_at: power_on - longest_gap - 1 }
 }
 
+// The tick of the latest reading that was clear or dark, unless the beam has lost track since.
+pub fn Track.last_usable(self) -> Int? {
+  match @state {
+    :clear => @cleared_at
+    :dark(run) => run.last
+    :out => none
+  }
+}
+
 fn Track.has_lapsed(self, tick: Int) -> Bool {
   match @state {
     :clear => tick - @cleared_at > longest_gap
