@@ -2,7 +2,7 @@
 
 ## Open questions about the spec
 - **How fine a part has to be measured?** No set of beams can see a needle that passes between two of them. The bounds are for parcels whose parts are at least 30 mm long and wide, with no corner sharper than a right angle. They may be as flat as an envelope. Finer parts can get a wrong class with no warning: a 10 mm rod that runs along six dead beams is missed, and so is the height of a 3 mm board that stands across a belt at 1,000 mm/s, or of a 12 mm one at 2,000. A finer limit would mean working around fewer dead beams, and a slower belt.
-- **When is a dark beam dead?** It looks just like a thin parcel until it comes back. One that's dark at power-on, or for more than 3 m of belt, is dead. One that goes dark and comes back sooner is taken to have seen a parcel, so a loose contact breaks rule 3: it can make up a parcel, or lengthen one. No scene can bring a dead beam back. Ignoring a shadow on a single beam would cover most of that, but would also ignore a real wire or aerial.
+- **Can a frame's first or last beam be suspect?** The rule asks for both beams next to it, and these have one, so they never are. Side beam 0 mustn't be, since it's all that an envelope darkens. But a loose top beam 0 or 383 still makes up a parcel, and a loose side beam 383 a height, with no upper bounds and no class.
 - **How close may parcels be?** They're measured and priced as one, with no warning, if the shadows that were seen of them are less than 60 mm apart. The alternative is to give no class if empty belt was seen within a parcel.
 - **Can the belt rock back as it stops?** It's taken never to run backward. One tick back would count as 32 m forward, so the parcel in the frame would be lost, with a warning.
 - **What does a price table hold?** Limits on the longest, middle and shortest side and on their total. A parcel belongs to the cheapest class that it fits. Any other column, such as a weight or a girth, is ignored, and could be refused instead.
@@ -14,6 +14,7 @@
 4. A dead beam is never taken as proof of empty space. It widens the bounds.
 5. Stopping the belt adds nothing to my parcel's length.
 6. Room light is never taken for a beam, or for a shadow.
+7. A suspect beam's shadow never makes up a parcel, and never leads to a printed size or class.
 
 ## Other rules
 - Of two classes at one price, the one in the earlier row is given. Each row is a class of its own, even if it shares a name and a price, so bounds that run from one to the other get neither.
@@ -23,5 +24,9 @@
 - If rectangles that lie different ways are nearly equal in area, as around a triangle, the bounds cover them all.
 - A parcel is printed about 110 mm after it leaves the top frame. If a top beam has just died, that waits for up to 3 m of belt, until the beam is known to be dead.
 - A beam is blind for a parcel if more than 20 mm of it passed with no usable reading. It's used again once it reads clear.
+- A beam that's dark at power-on, or for more than 3 m of belt, is dead and not suspect, even if it comes back. So is a side beam that's still dark when the parcel is printed. The parcel is measured without it.
+- Of several suspect beams, the lowest numbered is named, top before side. A beam is suspect only for the shadow that made it so.
+- A shadow's 10 mm are added up over all of it, and leave out belt on which its own beam or a neighbor gave no usable reading.
+- A top shadow isn't suspect if it could be the tip of a parcel's corner, whose other shadows fell between readings. That takes a fast belt, and a parcel within a few beams of it.
 - The run ends with a warning if seven or more top beams in a row were each blind at some time.
 - A scene isn't checked for sense. A parcel that's beside the belt goes unseen, and a part that's 60 mm or more behind the rest is measured as a parcel of its own.

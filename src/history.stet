@@ -125,6 +125,11 @@ fn History.add_to_group(edit self, sure: Span) {
   prove every i in end..earlier.size { @groups[i - end + start + 1] == earlier[i] }
 }
 
+// The shadows that a parcel is measured with, if `span` is all the belt that it could cover.
+pub fn History.shadows_over(self, span: Span) -> List<Shadow> {
+  @shadows.filter(shadow => shadow.possible.overlaps(span))
+}
+
 fn History.gaps_over(self, beam: Beam, span: Span) -> [Span] {
   claim every gap in @gaps[beam] {
     if gap.overlaps(span) { result.has(gap) }
@@ -150,6 +155,16 @@ pub fn History.widest_gap(self, beam: Beam, span: Span) -> Int {
   var widest = unrecorded_gap
   for gap in @gaps_over(beam, span) { widest = max(widest, ticks_in(gap)) }
   widest
+}
+
+// Whether a corner that covers `tip`, this far from a beam, could have crossed that beam between
+// two of its clear readings. What a right angle gains there in front, times what it gains behind,
+// is the square of the distance, and a blunter one gains more.
+pub fn History.could_miss_corner(self, beam: Beam, tip: Span, distance: Int) -> Bool {
+  @gaps_over(beam, tip).any(gap => {
+    (ahead, behind) = (tip.first - gap.first + 1, gap.last - tip.last + 1)
+    ahead > 0 and ahead * behind > distance * distance
+  })
 }
 
 // The beams that lost track of the belt somewhere in `span`, and have come back since.

@@ -29,3 +29,13 @@ test "only the gaps that touch a span count" {
   expect history.lapsed_over(span(0, 13)).is_empty()
   expect history.lapsed_over(span(0, 14)).has(7)
 }
+
+test "a corner 2 mm from a beam slips through a gap only if there's room on both sides" {
+  var history = History()
+  history.add(7, Stretch { span: span(100, 115), shadow: none })
+  expect history.could_miss_corner(7, span(101, 101), 4)
+  expect history.could_miss_corner(7, span(104, 112), 4)
+  for tip in [span(100, 100), span(115, 115), span(103, 112), span(99, 101), span(90, 125)] {
+    expect not history.could_miss_corner(7, tip, 4)
+  }
+}

@@ -40,24 +40,31 @@ fn read_scene(file: cli.File?) -> Scene {
   }
 }
 
-// Returns whether every parcel was seen and given a class.
+// Returns whether every parcel was seen and given a class, with no warning.
 fn size_parcels(classes: [Class]) -> Bool {
   // The class that's printed with some bounds is the one for those bounds.
   claim before report.parcel(_, scan, rows, verdict) {
     rows == classes and verdict == prices.classify(classes, scan.measurement)
   }
 
-  var count = 0, all_have_class = true
-  unwatched = sizer.run(scan => {
-    verdict = prices.classify(classes, scan.measurement)
-    count += 1
-    if verdict is not :class(_) { all_have_class = false }
-    Console.print(report.parcel(count, scan, classes, verdict))
+  var count = 0, is_all_well = true
+  unwatched = sizer.run(finding => match finding {
+    :measured(scan) => {
+      verdict = prices.classify(classes, scan.measurement)
+      count += 1
+      if verdict is not :class(_) { is_all_well = false }
+      Console.print(report.parcel(count, scan, classes, verdict))
+    }
+    :refused(reason) => {
+      if reason is not :no_parcel(_) { count += 1 }
+      is_all_well = false
+      Console.print(report.refused(count, reason))
+    }
   })
 
   if count == 0 { Console.print("no parcel was measured") }
   if not unwatched.is_empty() { Console.print(report.unwatched(unwatched)) }
-  all_have_class and unwatched.is_empty()
+  is_all_well and unwatched.is_empty()
 }
 
 fn main() -> u8 {

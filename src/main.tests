@@ -105,6 +105,25 @@ test "a parcel isn't measured with the shadow of a loose contact" with scenarios
   })
 }
 
+test "a warning takes no number, a refused parcel takes one, and the run goes on" with scenarios {
+  with_tool(() => {
+    ran = play(
+      "box 50x50x50\ndead top 9 at=150\nrevived top 9 at=200\n"
+        + "box 50x50x50\ndead side 99 at=70\nrevived side 99 at=90\nbox 50x50x50"
+    )
+    expect ran.exit_code == 1
+    expect ran.stdout.lines().filter(line => not line.ends_with(" mm")) == [
+      "parcel 1",
+      "  class   Small, price 4.20",
+      "warning: top beam 9 may have a loose contact",
+      "parcel 2",
+      "  class   none: side beam 99 may have a loose contact",
+      "parcel 3",
+      "  class   Small, price 4.20",
+    ]
+  })
+}
+
 fn refused(message: Str) -> CommandResult {
   CommandResult { exit_code: 2, stderr: "parcel-sizer: {message}\n" }
 }

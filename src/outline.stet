@@ -45,7 +45,7 @@ fn View.shadows(self) -> List<Shadow> {
     shadow.possible.overlaps(@span) and @history.shadows.has(shadow)
   }
 
-  @history.shadows.filter(shadow => shadow.possible.overlaps(@span))
+  @history.shadows_over(@span)
 }
 
 // A fence is the nearest beam that would have seen the parcel cross it. A blind beam never is one.

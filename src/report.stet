@@ -2,7 +2,8 @@
 import printf
 import ./beams { Run }
 import ./prices { Class, Verdict }
-import ./rig { Frame }
+import ./refusal { Refusal }
+import ./rig { Beam, Frame }
 import ./size { Bounds }
 import ./sizer { Scan }
 
@@ -46,6 +47,20 @@ pub fn parcel(number: Int, scan: Scan, classes: [Class], verdict: Verdict) -> Te
 
   text.add("  class   {verdict_text(classes, verdict)}")
   text
+}
+
+fn loose_text(frame: Frame, beam: Beam) -> Text {
+  "{frame.name} beam {beam} may have a loose contact"
+}
+
+// What's no parcel gets a warning in its place, and doesn't use `number`.
+pub fn refused(number: Int, reason: Refusal) -> Text {
+  why = match reason {
+    :no_parcel(beam) => return "warning: {loose_text(:top, beam)}"
+    :loose_contact(frame, beam) => loose_text(frame, beam)
+  }
+
+  "parcel {number}\n  class   none: {why}"
 }
 
 pub fn unwatched(runs: [Run]) -> Text {

@@ -4,6 +4,7 @@ import ./curtain { Curtain }
 import ./history { parcel_spacing }
 import ./outline { View, widest_opening }
 import ./pulse { Odometer }
+import ./refusal { Refusal }
 import ./rig { Rig, beam_count, beam_pitch, ticks_per_mm }
 import ./size { Measurement }
 import ./track { longest_gap }
@@ -21,6 +22,9 @@ const margin = longest_gap + 1 + widest_opening / 2
 
 // `blind_top` and `blind_side` are the beams that had to be worked around.
 pub data Scan { measurement: Measurement, blind_top: Beams, blind_side: Beams }
+
+// What came of one group of shadows. A refused one has no sizes, so none can be printed.
+pub type Finding = measured(Scan) | refused(Refusal)
 
 type Sizer {
   odometer: Odometer,
@@ -56,8 +60,9 @@ fn Sizer.scan_round(edit self) {
   @lead = lead.clamp(0, sweeps_per_tick)
 }
 
-// Measures the first parcel, if both frames have seen all of it and no other shadow can join it.
-fn Sizer.settle(edit self) -> Scan? {
+// Measures or refuses the first parcel, if both frames have seen all of it and no other shadow can
+// join it.
+fn Sizer.settle(edit self) -> Finding? {
   // Each frame's own history and blind beams are used, over all the belt that the parcel could
   // cover.
   claim before outline.measure(top, side) {
@@ -70,7 +75,7 @@ fn Sizer.settle(edit self) -> Scan? {
       and side.span == top.span
   }
 
-  claim if result is some(scan) {
+  claim if result is some(:measured(scan)) {
     last outline.measure returned measured and scan.measurement == measured
   }
 
@@ -80,13 +85,18 @@ fn Sizer.settle(edit self) -> Scan? {
   if @top.is_undecided_before(group.last + parcel_spacing) { return none }
 
   span = outline.possible_span(@top.history, group)
+  if refusal.of(@top, @side, span) is some(reason) {
+    @forget_before(span.last)
+    return :refused(reason)
+  }
+
   (blind_top, blind_side) = (@top.blind_over(span), @side.blind_over(span))
   measurement = outline.measure(
     View { history: @top.history, blind: blind_top, span },
     View { history: @side.history, blind: blind_side, span },
   )
   @forget_before(span.last)
-  Scan { measurement, blind_top, blind_side }
+  :measured(Scan { measurement, blind_top, blind_side })
 }
 
 fn Sizer.forget_before(edit self, tick: Int) {
@@ -94,11 +104,11 @@ fn Sizer.forget_before(edit self, tick: Int) {
   @side.forget_before(tick)
 }
 
-// Scans until the last parcel has been measured, and passes each one to `report` in turn.
+// Scans until the last parcel has been settled, and passes each finding to `report` in turn.
 //
 // Returns the runs of the top frame's beams that were out at some time, and wide enough for a whole
 // parcel to have passed unseen.
-pub fn run<E>(report: fn(Scan) fails E) -> List<Run> {
+pub fn run<E>(report: fn(Finding) fails E) -> List<Run> {
   // Time can't add to a length, since the scanner knows the belt only by its encoder.
   claim never uses Clock except [report]
 
@@ -109,7 +119,7 @@ pub fn run<E>(report: fn(Scan) fails E) -> List<Run> {
     if now < next_settle { continue }
 
     next_settle = now + settle_every
-    while sizer.settle() is some(scan) { report(scan) }
+    while sizer.settle() is some(finding) { report(finding) }
     if not sizer.top.sees_something() { sizer.forget_before(now - margin) }
   }
 

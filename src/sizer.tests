@@ -4,12 +4,26 @@ import ./scene { Action, Event, Parcel, Part, Scene }
 import ./simulator { Simulator }
 import ./size { Bounds }
 
-fn play(parcels: [Parcel], events: [Event] = []) -> (List<Scan>, List<Run>) {
-  var scans = List<Scan>(), simulator = Simulator(Scene { parcels, events })
+data Played { scans: List<Scan>, refusals: List<Refusal>, unwatched: List<Run> }
+
+fn play_all(parcels: [Parcel], events: [Event] = []) -> Played {
+  var scans = List<Scan>(), refusals = List<Refusal>()
+  var simulator = Simulator(Scene { parcels, events })
   with Rig = edit simulator {
-    unwatched = run(scan => scans.push(scan))
-    (scans, unwatched)
+    unwatched = run(finding => match finding {
+      :measured(scan) => scans.push(scan)
+      :refused(reason) => refusals.push(reason)
+    })
+
+    Played { scans, refusals, unwatched }
   }
+}
+
+// Plays a scene in which nothing may be refused.
+fn play(parcels: [Parcel], events: [Event] = []) -> (List<Scan>, List<Run>) {
+  Played { scans, refusals, unwatched } = play_all(parcels, events)
+  expect refusals == []
+  (scans, unwatched)
 }
 
 fn measure(parcel: Parcel, events: [Event] = []) -> Measurement {
@@ -304,13 +318,77 @@ fn check_loose_contact(seed: Int) {
   var rng = random.new(seed)
   parcels = copy random_line(edit rng).parcels[..rng.below(3)]
   fault = random_fault(edit rng, parcels)
-  scans = play(parcels, [at(0.0, :speed(rng.between(400, safe_speed)))] + fault.events()).0
+  events = [at(0.0, :speed(rng.between(400, safe_speed)))] + fault.events()
+  Played { scans, refusals, .. } = play_all(parcels, events)
   expect fit_in_order(scans, parcels)
+
+  // The right beam is blamed, and only for parcels that it comes near.
+  for reason in refusals {
+    expect reason == :loose_contact(fault.frame, fault.beam)
+      or (reason == :no_parcel(fault.beam) and fault.frame == :top)
+  }
+
+  for parcel in parcels {
+    if parcel.back() + 60.0 < fault.from or fault.to + 60.0 < parcel.front {
+      expect scans.any(scan => scan.fits(parcel))
+    }
+  }
 }
 
 test "wherever a contact comes loose, whatever is measured is a real parcel at its true size" {
   set_time_limit(120s)
   for seed in 0..200 { check_loose_contact(seed) }
+}
+
+fn loose(frame: rig.Frame, beam: rig.Beam, from: F64, to: F64) -> List<Event> {
+  Fault { frame, beam, from, to }.events()
+}
+
+// The box covers 50 to 250 mm of the belt, top beams 162 to 221, and side beams 0 to 37.
+fn refusals_of_box(events: [Event]) -> List<Refusal> {
+  play_all([box(200.0, 120.0, 75.0)], events).refusals
+}
+
+test "a shadow is suspect if it's alone throughout, or for more than 10 mm in all" {
+  for (from, to) in [(100.0, 261.0), (39.0, 100.0), (42.0, 258.0), (270.0, 274.0)] {
+    expect refusals_of_box(loose(:top, 192, from, to)) == [:loose_contact(:top, 192)]
+  }
+
+  for (from, to) in [(100.0, 260.0), (40.0, 100.0), (46.0, 254.0), (100.0, 200.0)] {
+    expect refusals_of_box(loose(:top, 192, from, to)) == []
+  }
+}
+
+test "a shadow is suspect only if both beams next to it read clear" {
+  expect refusals_of_box(loose(:top, 223, 100.0, 200.0)) == [:loose_contact(:top, 223)]
+  expect refusals_of_box(loose(:top, 222, 100.0, 200.0)) == []
+  expect refusals_of_box(loose(:side, 39, 100.0, 200.0)) == [:loose_contact(:side, 39)]
+  expect refusals_of_box(loose(:side, 38, 100.0, 200.0)) == []
+  expect refusals_of_box(loose(:top, 9, 100.0, 200.0) + [at(0.0, :beams(:top, 8, 8, :dead))]) == []
+}
+
+test "of several loose contacts, the lowest is named, top before side" {
+  (top, side) = (
+    loose(:top, 300, 60.0, 90.0) + loose(:top, 280, 200.0, 230.0),
+    loose(:side, 90, 60.0, 90.0) + loose(:side, 70, 200.0, 230.0),
+  )
+  expect refusals_of_box(top + side) == [:loose_contact(:top, 280)]
+  expect refusals_of_box(side) == [:loose_contact(:side, 70)]
+  expect play_all([], top + side + loose(:top, 310, 80.0, 210.0)).refusals == [:no_parcel(280)]
+}
+
+test "a corner isn't suspect because the beam inside it was dazzled as it passed" {
+  // The corner is at 120.7 mm, where it darkens beam 226 for 3.4 mm and beam 225 for 7.4.
+  glare = [at(113.0, :beams(:top, 225, 225, :dazzled)), at(128.0, :beams(:top, 225, 225, :shaded))]
+  expect measure(box(100.0, 100.0, 30.0, turn: 45.0), glare).holds(100.0, 100.0, 30.0)
+}
+
+test "a beam that's dazzled across a slot in a parcel isn't suspect" {
+  prong = Part { length: 60.0, width: 100.0, height: 30.0 }
+  back = Part { length: 135.0, width: 30.0, height: 30.0, along: 37.5, across: 50.0 }
+  parcel = Parcel { parts: [prong, Part { ..prong, along: 75.0 }, back], front: 50.0 }
+  glare = [at(109.0, :beams(:top, 190, 190, :dazzled)), at(126.0, :beams(:top, 190, 190, :shaded))]
+  expect measure(parcel, glare).holds(135.0, 115.0, 30.0)
 }
 
 // A beam that has just died looks like a shadow with two edges, so a comb of them puts nearly
@@ -353,6 +431,21 @@ test "however many edges there are to follow, no working beam is left unread" {
   }
 }
 
+// Five beams that have just died use up the time for edges about where the boxes' corners are. So a
+// corner's tip is sometimes read, while the beam inside it has to wait for the sweep.
+test "a corner isn't suspect because the beam inside it went unread as it passed" {
+  set_time_limit(120s)
+  var rng = random.new(1)
+  dying = [10, 30, 50, 70, 90].map(beam => at(30.0, :beams(:top, beam, beam, :dead)))
+  for speed in 1400..=safe_speed by 50 {
+    parcels = List.filled_by(
+      25,
+      index => box(40.0, 40.0, 30.0, draw(edit rng, 30.0, 60.0), 50.0 + 120.0 * F64(index)),
+    )
+    expect play(parcels, [at(0.0, :speed(speed))] + dying).0.size == parcels.size
+  }
+}
+
 test "tall parcels that outrun the scan lose nothing but their upper bounds" {
   parcels = [box(240.0, 700.0, 750.0), box(260.0, 700.0, 750.0, front: 350.0)]
   speed = each(700, 1100, safe_speed, 2700)
@@ -378,7 +471,7 @@ fn measure_by_full_sweeps(parcel: Parcel, events: [Event]) -> Measurement {
     loop {
       sizer.top.sweep(rig.beam_count, edit sizer.odometer)
       sizer.side.sweep(rig.beam_count, edit sizer.odometer)
-      if sizer.settle() is some(scan) { return scan.measurement }
+      if sizer.settle() is some(:measured(scan)) { return scan.measurement }
     }
   }
 }
