@@ -124,6 +124,51 @@ test "a warning takes no number, a refused parcel takes one, and the run goes on
   })
 }
 
+const too_close = "it may be more than one parcel, so leave 60 mm between them"
+
+test "two close parcels share a number and get no price, and the next one does" with scenarios {
+  with_tool(() => {
+    ran = play_at_market(
+      "gap 50\nbox 200x150x100\nbox 200x150x100\ngap 300\nbox 330x210x120 turn=27\n"
+    )
+    expect ran == CommandResult {
+      exit_code: 1,
+      stdout: "parcel 1\n  class   none: {too_close}\n"
+        + "parcel 2\n  length  329 to 339 mm\n  width   209 to 219 mm\n  height  119 to 125 mm\n"
+        + "  class   Size 80, price 8.50\n",
+    }
+  })
+}
+
+test "20 mm between two close parcels is noticed, with beams dead" with scenarios {
+  with_tool(() => {
+    expect play_at_market(
+      "dead top 150-151\ngap 20\nbox 200x150x100 turn=30\nbox 200x150x100 turn=30\n"
+    ) == refused_parcel(too_close)
+  })
+}
+
+test "a suspect beam's reason comes before that of close parcels" with scenarios {
+  (frame, beam) = each(("top", 20), ("side", 300))
+  with_tool(() => {
+    expect play_at_market(
+      "gap 40\nbox 200x150x100\ndead {frame} {beam} at=100\nrevived {frame} {beam} at=105\nbox 200x150x100\n"
+    ) == refused_parcel("{frame} beam {beam} may have a loose contact")
+  })
+}
+
+test "close parcels that are 60 mm apart are priced, even one that darkens a single side beam"
+    with scenarios {
+  with_tool(() => {
+    expect play_at_market("gap 60\nbox 200x150x100\nbox 230x160x2 turn=45\n") == CommandResult {
+      stdout: "parcel 1\n  length  198 to 208 mm\n  width   149 to 159 mm\n  height  99 to 105 mm\n"
+        + "  class   Size 60, price 7.50\n"
+        + "parcel 2\n  length  229 to 243 mm\n  width   159 to 174 mm\n  height  1 to 7 mm\n"
+        + "  class   Flat, price 2.10\n",
+    }
+  })
+}
+
 fn refused(message: Str) -> CommandResult {
   CommandResult { exit_code: 2, stderr: "parcel-sizer: {message}\n" }
 }
