@@ -274,6 +274,43 @@ test "whatever goes wrong, each parcel in a close line is within its own bounds"
   expect mild >= 15  // About a fifth are, and the checks on those are the strictest.
 }
 
+// Two or three parcels, each from `least` to 60 mm behind the one before. A few beams are dazzled
+// for most of each gap, and the belt keeps its speed.
+fn random_crowd(edit rng: random.Rng, speed: Int, least: F64) -> Scene {
+  var parcels = [odd_parcels.random_parcel(edit rng, 50.0)] + List<Parcel>(), events = List<Event>()
+  for _ in 0..rng.between(1, 2) {
+    back = parcels[parcels.size - 1].back()
+    front = back + if rng.chance(0.5) { least } else { draw(edit rng, least, 60.0) }
+    parcels.push(odd_parcels.random_parcel(edit rng, front))
+
+    first = rng.between(150, 230)
+    last = first + rng.below(6)
+    events.push(at(back + draw(edit rng, -2.0, 2.0), :beams(:top, first, last, :dazzled)))
+    events.push(at(front + draw(edit rng, -4.0, 1.0), :beams(:top, first, last, :shaded)))
+  }
+
+  events += odd_parcels.random_trouble(edit rng, rng.below(6), 30.0, parcels[1].back())
+  events.retain(event => event.action is not :speed(_))
+  Scene { parcels, events: [at(0.0, :speed(speed))] + events }
+}
+
+test "however close together parcels are, each size that's given is that of one alone" {
+  set_time_limit(120s)
+  (speed, least) = each((400, 20.0), (safe_speed, 42.0))
+  var mild = 0
+  for seed in 0..60 {
+    var rng = random.new(seed)
+    Scene { parcels, events } = random_crowd(edit rng, speed, least)
+    if not odd_parcels.is_mild(events, top_speed: safe_speed) { continue }
+
+    mild += 1
+    Played { scans, .. } = play_all(parcels, events)
+    expect fit_in_order(scans, parcels)
+  }
+
+  expect mild >= 30
+}
+
 // A beam that's dark from one place on the belt to another, whatever is there.
 data Fault { frame: rig.Frame, beam: rig.Beam, from: F64, to: F64 }
 
