@@ -3,7 +3,7 @@
 ## Open questions about the spec
 - **How fine a part has to be measured?** No set of beams can see a needle that passes between two of them. The bounds are for parcels whose parts are at least 30 mm long and wide, with no corner sharper than a right angle. They may be as flat as an envelope. Finer parts can get a wrong class with no warning: a 10 mm rod that runs along six dead beams is missed, and so is the height of a 3 mm board that stands across a belt at 1,000 mm/s, or of a 12 mm one at 2,000. A finer limit would mean working around fewer dead beams, and a slower belt.
 - **Can a frame's first or last beam be suspect?** The rule asks for both beams next to it, and these have one, so they never are. Side beam 0 mustn't be, since it's all that an envelope darkens. But a loose top beam 0 or 383 still makes up a parcel, and a loose side beam 383 a height, with no upper bounds and no class.
-- **How close may parcels be?** They're measured and priced as one, with no warning, if the shadows that were seen of them are less than 60 mm apart. The alternative is to give no class if empty belt was seen within a parcel.
+- **Is a parcel with a neck under 30 mm in one piece?** It's taken not to be. Two parts that meet only at their corners look just like two parcels if the joint passes between working beams, so they're refused, even where they'd have had the right class. Any neck of 30 mm is seen.
 - **Can the belt rock back as it stops?** It's taken never to run backward. One tick back would count as 32 m forward, so the parcel in the frame would be lost, with a warning.
 - **What does a price table hold?** Limits on the longest, middle and shortest side and on their total. A parcel belongs to the cheapest class that it fits. Any other column, such as a weight or a girth, is ignored, and could be refused instead.
 
@@ -15,6 +15,7 @@
 5. Stopping the belt adds nothing to my parcel's length.
 6. Room light is never taken for a beam, or for a shadow.
 7. A suspect beam's shadow never makes up a parcel, and never leads to a printed size or class.
+8. I'm never given one size or price for things with empty belt seen between them.
 
 ## Other rules
 - Of two classes at one price, the one in the earlier row is given. Each row is a class of its own, even if it shares a name and a price, so bounds that run from one to the other get neither.
@@ -28,5 +29,7 @@
 - Of several suspect beams, the lowest numbered is named, top before side. A beam is suspect only for the shadow that made it so.
 - A shadow's 10 mm are added up over all of it, and leave out belt on which its own beam or a neighbor gave no usable reading.
 - A top shadow isn't suspect if it could be the tip of a parcel's corner, whose other shadows fell between readings. That takes a fast belt, and a parcel within a few beams of it.
+- Empty belt of any length counts, if every working beam was clear at the same place. So a parcel whose middle passes along a wide run of blind beams is refused as more than one.
+- Up to six beams in a row that are briefly dazzled or dim don't count as working there. If every beam is blind for a parcel, belt is empty only where no seven in a row failed to read clear.
 - The run ends with a warning if seven or more top beams in a row were each blind at some time.
 - A scene isn't checked for sense. A parcel that's beside the belt goes unseen, and a part that's 60 mm or more behind the rest is measured as a parcel of its own.

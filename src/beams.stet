@@ -12,6 +12,7 @@ pub fn Beams.new() -> Beams {
 }
 
 pub fn Beams.is_empty(self) -> Bool { @words.all(word => word == 0) }
+pub fn Beams.is_full(self) -> Bool { @words.all(word => ~word == 0) }
 pub fn Beams.has(self, beam: Beam) -> Bool { (@words[beam / 64] >> (beam % 64)) & 1 == 1 }
 
 pub fn Beams.set(edit self, beam: Beam, is_member: Bool) {

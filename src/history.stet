@@ -3,7 +3,7 @@ import ./beams { Beams }
 import ./rig { Beam, beam_count, ticks_per_mm }
 import ./track { Span, Stretch, longest_gap }
 
-// Shadows that are closer together than this belong to one parcel.
+// Shadows that are closer together than this are measured, or refused, together.
 pub const parcel_spacing = 60 * ticks_per_mm
 
 // Gaps of up to this many ticks are taken for granted everywhere, which saves recording most.
@@ -165,6 +165,10 @@ pub fn History.could_miss_corner(self, beam: Beam, tip: Span, distance: Int) -> 
     (ahead, behind) = (tip.first - gap.first + 1, gap.last - tip.last + 1)
     ahead > 0 and ahead * behind > distance * distance
   })
+}
+
+pub fn History.has_doubt(self, beam: Beam, span: Span) -> Bool {
+  @doubts[beam].any(doubt => doubt.overlaps(span))
 }
 
 // The beams that lost track of the belt somewhere in `span`, and have come back since.

@@ -1,8 +1,10 @@
-// Decides whether the shadows on a stretch of belt can be trusted to be a parcel's.
+// Decides whether the shadows on a stretch of belt can be trusted to be one parcel's.
 //
 // This only looks at the record, and asks for no pulse of its own, so it can't move any bounds.
+import ./beams { Beams }
 import ./curtain { Curtain }
-import ./history { Shadow }
+import ./history { History, Shadow }
+import ./outline
 import ./rig { Beam, Frame, beam_count, beam_pitch, ticks_per_mm }
 import ./ticks { Ticks }
 import ./track { Span }
@@ -13,6 +15,7 @@ const longest_alone = 10 * ticks_per_mm
 pub type Refusal =
   | no_parcel(Beam)  // All of the top frame's shadows are suspect.
   | loose_contact(Frame, Beam)
+  | several_parcels
 
 // `left` and `right` are where the beams next to the shadow's own read clear, and `usable` is where
 // that one could be read.
@@ -79,6 +82,64 @@ fn suspects(frame: Curtain, shadows: [Shadow]) -> List<Shadow> {
   )
 }
 
+// The beams that were blind or unsure somewhere in `span`, in runs too narrow to hide a part.
+fn patchy(seen: History, blind: Beams, span: Span) -> Beams {
+  var failing = copy blind, narrow = Beams()
+  for beam in 0..beam_count {
+    if seen.has_doubt(beam, span) { failing.set(beam, true) }
+  }
+
+  for run in failing.runs() {
+    for beam in run.first..=run.last { narrow.set(beam, not outline.could_hide_a_part(run)) }
+  }
+
+  narrow
+}
+
+// The ticks that have a whole shadow before them and one after, and that no shadow could cover.
+//
+// A shadow goes on through unsure readings. Those of a `patchy` beam count for nothing, or a glint
+// of sun could join two parcels. Elsewhere they count, or it could cut one in two.
+fn unshaded(seen: History, shadows: [Shadow], patchy: Beams) -> List<Int> {
+  first = shadows.map(shadow => shadow.possible.last).min() else return []
+  end = shadows.map(shadow => shadow.possible.first).max() else return []
+  var left = Ticks(Span { first, last: end - 1 })
+  for Shadow { beam, possible, .. } in shadows {
+    if not patchy.has(beam) {
+      left.remove(Span { first: possible.first, last: possible.last - 1 })
+      continue
+    }
+
+    for tick in possible.first..possible.last {
+      place = Span { first: tick, last: tick }
+      if not seen.has_doubt(beam, place) { left.remove(place) }
+    }
+  }
+
+  left.list()
+}
+
+// Whether so many beams read clear, at one of these ticks, that no part could hide between them.
+fn is_clear_across(top: Curtain, ticks: [Int]) -> Bool {
+  var unread = List.filled(ticks.size, Beams())
+  for beam in 0..beam_count {
+    clear = top.clear_ticks(beam)
+    for at, tick in ticks { unread[at].set(beam, not clear.has(tick)) }
+  }
+
+  unread.any(each => not each.runs().any(run => outline.could_hide_a_part(run)))
+}
+
+// Whether the frame saw empty belt between these shadows, across all its working beams.
+fn saw_empty_belt(top: Curtain, shadows: [Shadow], span: Span) -> Bool {
+  blind = top.blind_over(span)
+  ticks = unshaded(top.history, shadows, patchy(top.history, blind, span))
+  if ticks.is_empty() { return false }
+
+  // If every beam lost track somewhere, shadows were lost too, and their absence shows nothing.
+  not blind.is_full() or is_clear_across(top, ticks)
+}
+
 // Says why the shadows over `span` mustn't be measured, or returns none if they may be.
 pub fn of(top: Curtain, side: Curtain, span: Span) -> Refusal? {
   shadows = top.history.shadows_over(span)
@@ -88,5 +149,9 @@ pub fn of(top: Curtain, side: Curtain, span: Span) -> Refusal? {
     return if is_all { :no_parcel(lowest.beam) } else { :loose_contact(:top, lowest.beam) }
   }
 
-  :loose_contact(:side, (try lone(side, side.history.shadows_over(span)).first()).beam)
+  if lone(side, side.history.shadows_over(span)).first() is some(lowest) {
+    return :loose_contact(:side, lowest.beam)
+  }
+
+  if saw_empty_belt(top, shadows, span) { :several_parcels } else { none }
 }

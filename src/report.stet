@@ -1,9 +1,10 @@
 // The text that the operator reads.
 import printf
 import ./beams { Run }
+import ./history { parcel_spacing }
 import ./prices { Class, Verdict }
 import ./refusal { Refusal }
-import ./rig { Beam, Frame }
+import ./rig { Beam, Frame, ticks_per_mm }
 import ./size { Bounds }
 import ./sizer { Scan }
 
@@ -58,6 +59,8 @@ pub fn refused(number: Int, reason: Refusal) -> Text {
   why = match reason {
     :no_parcel(beam) => return "warning: {loose_text(:top, beam)}"
     :loose_contact(frame, beam) => loose_text(frame, beam)
+    :several_parcels =>
+      "it may be more than one parcel, so leave {parcel_spacing / ticks_per_mm} mm between them"
   }
 
   "parcel {number}\n  class   none: {why}"

@@ -5,7 +5,7 @@ import ./history { parcel_spacing }
 import ./outline { View, widest_opening }
 import ./pulse { Odometer }
 import ./refusal { Refusal }
-import ./rig { Rig, beam_count, beam_pitch, ticks_per_mm }
+import ./rig { Rig, beam_count, ticks_per_mm }
 import ./size { Measurement }
 import ./track { longest_gap }
 
@@ -123,5 +123,5 @@ pub fn run<E>(report: fn(Finding) fails E) -> List<Run> {
     if not sizer.top.sees_something() { sizer.forget_before(now - margin) }
   }
 
-  sizer.top.ever_out.runs().filter(out => (out.last - out.first + 2) * beam_pitch > widest_opening)
+  sizer.top.ever_out.runs().filter(out => outline.could_hide_a_part(out))
 }

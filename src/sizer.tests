@@ -140,9 +140,46 @@ test "parcels 70 mm apart are measured apart" {
   expect scans[2].measurement.holds(90.0, 90.0, 200.0)
 }
 
-test "a shadow within 60 mm is waited for, however long it is, and measured with the first" {
-  scans = play([box(100.0, 80.0, 30.0), box(300.0, 80.0, 50.0, front: each(160.0, 205.0))]).0
+test "a shadow within 60 mm is waited for, however long it is, and refused with the first" {
+  played = play_all([box(100.0, 80.0, 30.0), box(300.0, 80.0, 50.0, front: each(160.0, 205.0))])
+  expect played.scans.is_empty() and played.refusals == [:several_parcels]
+}
+
+test "parcels that touch, or overlap along the belt, are measured as one" {
+  beside = Parcel { ..box(300.0, 80.0, 50.0, front: 149.0), shift: 200.0 }
+  next = each(box(300.0, 80.0, 50.0, front: 150.0), beside)
+  scans = play([box(100.0, 80.0, 30.0), next]).0
   expect scans.size == 1 and scans[0].measurement.height.holds(50.0)
+}
+
+test "a 30 mm neck holds a parcel together, with beams dead or dazzled along it" {
+  end = Part { length: 60.0, width: 100.0, height: 30.0 }
+  neck = Part { length: 100.0, width: 30.0, height: 30.0, along: 50.0 }
+  parcel = Parcel { parts: [end, neck, Part { ..end, along: 100.0 }], front: 50.0 }
+  (first, last) = each((185, 190), (180, 205), (0, 383))
+  trouble = [
+    at(0.0, :speed(100)),  // On a faster belt, this much sun would leave the beams blind.
+    at(0.0, :beams(:top, 192, 197, :dead)),
+    at(120.0, :beams(:top, first, last, :dazzled)),
+    at(135.0, :beams(:top, first, last, :shaded)),
+  ]
+  found = measure(parcel, trouble)
+  expect found.holds(160.0, 100.0, 30.0) and found.largest() is not none
+}
+
+test "sun that blinds every beam doesn't cut a parcel in two, or join two with belt seen between" {
+  glare = [at(150.0, :beams(:top, 0, 383, :dazzled)), at(175.0, :beams(:top, 0, 383, :shaded))]
+  expect measure(box(300.0, 30.0, 30.0, turn: 45.0), glare).largest() is none
+
+  parcels = [box(90.0, 80.0, 30.0), box(100.0, 80.0, 30.0, front: 185.0)]
+  expect play_all(parcels, glare).refusals == [:several_parcels]
+}
+
+test "20 mm of empty belt is seen past any number of dead beams" {
+  parcels = [box(100.0, 80.0, 30.0), box(100.0, 80.0, 30.0, front: 170.0)]
+  (first, last) = each((0, 100), (180, 200))
+  expect play_all(parcels, [at(0.0, :beams(:top, first, last, :dead))]).refusals
+    == [:several_parcels]
 }
 
 // The idle belt is forgotten every 10 mm, so the fronts try each millimeter of that.
@@ -304,8 +341,10 @@ test "however close together parcels are, each size that's given is that of one 
     if not odd_parcels.is_mild(events, top_speed: safe_speed) { continue }
 
     mild += 1
-    Played { scans, .. } = play_all(parcels, events)
+    Played { scans, refusals, .. } = play_all(parcels, events)
     expect fit_in_order(scans, parcels)
+    expect refusals
+      == if scans.size < parcels.size { [Refusal.several_parcels] + List<Refusal>() } else { [] }
   }
 
   expect mild >= 30

@@ -22,3 +22,14 @@ pub fn Ticks.remove(edit self, span: Span) {
     @members[at] = false
   }
 }
+
+pub fn Ticks.list(self) -> List<Int> {
+  claim every tick: Int { result.has(tick) == @has(tick) }
+
+  var ticks = List<Int>()
+  for at, is_member in @members {
+    if is_member { ticks.push(@first + at) }
+  }
+
+  ticks
+}
