@@ -6,6 +6,9 @@ const heading = "class,price,longest,middle,shortest,total\n"
 const market = "{heading}Flat,2.10,340,250,30,\nSize 60,7.50,,,,600\nSize 80,8.50,,,,800\n"
   + "Size 100,10.50,,,,1000\nSize 120,12.00,,,,1200\nSize 160,17.00,1000,,,1600\n"
 
+const girth = "class,price,longest,middle,shortest,total,girth\n"
+  + "Small,5.00,600,,,,500\nLarge,9.00,1000,,,,2000\n"
+
 fn with_tool(scene: fn()) {
   table_text = "{heading}Small,4.20,,,,300\nLarge,9,,,,500\n"
   scenarios.run(
@@ -14,6 +17,7 @@ fn with_tool(scene: fn()) {
     files: [
       ("prices", table_text),
       ("market", market),
+      ("girth", girth),
       ("empty", heading),
       ("belt", "box 100x80x50 turn=30\n"),
     ],
@@ -180,5 +184,12 @@ test "bad input ends with 2, before anything is measured" with scenarios {
     expect run_command("-p missing belt") == refused("missing: no such file or folder")
     expect run_command("-p prices missing") == refused("missing: no such file or folder")
     expect run_command("belt").exit_code == 2
+  })
+}
+
+test "a table with an extra column is refused, and the column is named" with scenarios {
+  with_tool(() => {
+    ran = run_command("--prices girth", input: "box 400x300x200\n")
+    expect ran.exit_code == 2 and ran.stdout == "" and ran.stderr.contains("\"girth\"")
   })
 }
