@@ -1,3 +1,4 @@
+import random
 import ./size { Bounds }
 
 const heading = "class,price,longest,middle,shortest,total\n"
@@ -69,4 +70,38 @@ test "a table with a mistake is refused" {
     "{heading}A,1\n",
   )
   expect parse(text) fails InvalidTable { .. }
+}
+
+// A column's heading, and its cells in two rows.
+type Column = (Text, Text, Text)
+
+fn table_of(columns: [Column]) -> Text {
+  headings = columns.map(column => column.0).join(",")
+  first = columns.map(column => column.1).join(",")
+  second = columns.map(column => column.2).join(",")
+  "{headings}\n{first}\n{second}\n"
+}
+
+test "a table is read, in any order, exactly when nothing in it would be passed over" {
+  six: List<Column> = [
+    ("class", "A", "B"),
+    ("price", "1", "2"),
+    ("longest", "400", ""),
+    (" middle ", "300", ""),
+    ("shortest", "200", ""),
+    ("total", "", "900"),
+  ]
+  name = each("", " ", "girth", " max weight", "Total", "total", "class")
+  cells = each(("", ""), (" ", ""), ("500", ""), ("", "0"))
+  var columns = six + [(name, cells.0, cells.1)], rng = random.new(each(0..12))
+  columns.grow_by(rng.below(3), ("", "", ""))
+  rng.shuffle(edit columns)
+
+  is_blank = name.is_blank() and cells.0.is_blank() and cells.1.is_blank()
+  classes = parse(table_of(columns)) catch e {
+    expect not is_blank and e.message.contains(name.trim())
+    return
+  }
+
+  expect is_blank and classes == parse(table_of(six))
 }
