@@ -5,7 +5,6 @@
 - **Can a frame's first or last beam be suspect?** The rule asks for both beams next to it, and these have one, so they never are. Side beam 0 mustn't be, since it's all that an envelope darkens. But a loose top beam 0 or 383 still makes up a parcel, and a loose side beam 383 a height, with no upper bounds and no class.
 - **Is a parcel with a neck under 30 mm in one piece?** It's taken not to be. Two parts that meet only at their corners look just like two parcels if the joint passes between working beams, so they're refused, even where they'd have had the right class. Any neck of 30 mm is seen.
 - **Can the belt rock back as it stops?** It's taken never to run backward. One tick back would count as 32 m forward, so the parcel in the frame would be lost, with a warning.
-- **What does a price table hold?** Limits on the longest, middle and shortest side and on their total. A parcel belongs to the cheapest class that it fits. Any other column, such as a weight or a girth, is ignored, and could be refused instead.
 
 ## Rules that must always hold
 1. My parcel's true size is between the bounds that are printed.
@@ -19,7 +18,7 @@
 
 ## Other rules
 - Of two classes at one price, the one in the earlier row is given. Each row is a class of its own, even if it shares a name and a price, so bounds that run from one to the other get neither.
-- A price table is refused if it has no classes, or a row's limits don't go down from longest to shortest.
+- A price table is refused if it has no classes, a heading twice, cells under a blank heading, or a row whose limits don't go down from longest to shortest.
 - A parcel with a missing upper bound gets no class, even from a row that has no limits.
 - If the length has no upper bound, neither has the height, since the highest part may have been missed.
 - If rectangles that lie different ways are nearly equal in area, as around a triangle, the bounds cover them all.

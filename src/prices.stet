@@ -130,8 +130,36 @@ fn Class.has_ranked_limits(self) -> Bool {
   [@shortest, @middle, @longest].filter_map(limit => limit).is_sorted()
 }
 
-// Every column has to be there, so that a misspelled heading can't lift a limit.
+// Describes each column that no field would read, unless it's all blank, as spreadsheets leave
+// them.
+fn extra_columns(rows: [List<Text>]) -> List<Text> {
+  headings = rows.first() else return []
+  var unused = csv.column_names<Class>(), extra = List<Text>()
+  for column, cell in headings {
+    heading = cell.trim()
+    if unused.find_where(name => name == heading) is some(at) {
+      _ = unused.remove(at)
+    } else if not heading.is_empty() {
+      extra.push("the column \"{heading}\"")
+    } else if rows.any(row => row.get(column) is some(value) and not value.is_blank()) {
+      extra.push("cells with no heading in column {column + 1}")
+    }
+  }
+
+  extra
+}
+
+// Every column has to be there, and no other, so that no limit can be lifted or passed over.
 pub fn parse(text: Str) -> List<Class> {
+  rows = csv.rows(text, ',') catch e { fail InvalidTable { message: "{e}" } }
+  extra = extra_columns(rows)
+  if not extra.is_empty() {
+    expected = csv.column_names<Class>().join(",")
+    fail InvalidTable {
+      message: "didn't expect {extra.join(" or ")}; a table has one each of {expected}",
+    }
+  }
+
   classes = csv.decode<Class>(text, ',', csv.RecordOptions { trim_cells: true }) catch e {
     fail InvalidTable { message: "{e}" }
   }
