@@ -271,8 +271,22 @@ pub fn Curtain.blind_over(self, span: Span) -> Beams {
   blind
 }
 
-// The remembered belt on which a beam kept track, with no unsure reading.
+// Whether this is remembered belt on which a beam kept track, with no unsure reading.
+pub spec fn Curtain.could_read(self, beam: Beam, tick: Int) -> Bool {
+  @kept_from <= tick < @tracks[beam].cleared_at
+    and not (any doubt in @history.doubts[beam] { doubt.first <= tick <= doubt.last })
+    and not history.has_lapse(@history.gaps[beam], Span { first: tick, last: tick })
+}
+
+pub spec fn Curtain.read_clear(self, beam: Beam, tick: Int) -> Bool {
+  @could_read(beam, tick) and not any shadow in @history.shadows {
+    shadow.beam == beam and shadow.possible.first <= tick <= shadow.possible.last
+  }
+}
+
 pub fn Curtain.usable_ticks(self, beam: Beam) -> Ticks {
+  claim every tick: Int { result.has(tick) == @could_read(beam, tick) }
+
   var usable = Ticks(Span { first: @kept_from, last: @tracks[beam].cleared_at - 1 })
   for doubt in @history.doubts[beam] { usable.remove(doubt) }
   for gap in @history.gaps[beam] {
@@ -282,8 +296,9 @@ pub fn Curtain.usable_ticks(self, beam: Beam) -> Ticks {
   usable
 }
 
-// The part of that on which it read clear.
 pub fn Curtain.clear_ticks(self, beam: Beam) -> Ticks {
+  claim every tick: Int { result.has(tick) == @read_clear(beam, tick) }
+
   var clear = @usable_ticks(beam)
   for shadow in @history.shadows {
     if shadow.beam == beam { clear.remove(shadow.possible) }

@@ -157,10 +157,21 @@ pub fn History.widest_gap(self, beam: Beam, span: Span) -> Int {
   widest
 }
 
+// Whether a beam went unread for all of `span`, and for about 4 mm more.
+pub spec fn History.skipped(self, beam: Beam, span: Span) -> Bool {
+  any gap in @gaps[beam] {
+    gap.first <= span.first
+      and span.last <= gap.last
+      and gap.last - gap.first >= span.last - span.first + 7
+  }
+}
+
 // Whether a corner that covers `tip`, this far from a beam, could have crossed that beam between
 // two of its clear readings. What a right angle gains there in front, times what it gains behind,
 // is the square of the distance, and a blunter one gains more.
 pub fn History.could_miss_corner(self, beam: Beam, tip: Span, distance: Int) -> Bool {
+  claim if result and distance >= 4 { @skipped(beam, tip) }
+
   @gaps_over(beam, tip).any(gap => {
     (ahead, behind) = (tip.first - gap.first + 1, gap.last - tip.last + 1)
     ahead > 0 and ahead * behind > distance * distance

@@ -75,6 +75,15 @@ fn Sizer.settle(edit self) -> Finding? {
       and side.span == top.span
   }
 
+  // The shadows that are measured are the ones in which no fault was found.
+  claim before outline.measure(measured, _) {
+    last refusal.of(top, side, span, blind) returned none
+      and identical(top, old @top)
+      and identical(side, old @side)
+      and span == measured.span
+      and blind == measured.blind
+  }
+
   claim if result is some(:measured(scan)) {
     last outline.measure returned measured and scan.measurement == measured
   }
@@ -85,12 +94,12 @@ fn Sizer.settle(edit self) -> Finding? {
   if @top.is_undecided_before(group.last + parcel_spacing) { return none }
 
   span = outline.possible_span(@top.history, group)
-  if refusal.of(@top, @side, span) is some(reason) {
+  (blind_top, blind_side) = (@top.blind_over(span), @side.blind_over(span))
+  if refusal.of(@top, @side, span, blind_top) is some(reason) {
     @forget_before(span.last)
     return :refused(reason)
   }
 
-  (blind_top, blind_side) = (@top.blind_over(span), @side.blind_over(span))
   measurement = outline.measure(
     View { history: @top.history, blind: blind_top, span },
     View { history: @side.history, blind: blind_side, span },
