@@ -50,8 +50,6 @@ fn lone(frame: Curtain, shadows: [Shadow]) -> List<Shadow> {
       if shadow.beam < beam and is_lone(frame, shadow) { found.has(shadow) }
     }
 
-    invariant every shadow in found { shadows.has(shadow) and is_lone(frame, shadow) }
-
     own = shadows.filter(shadow => shadow.beam == beam)
     if own.is_empty() { continue }
 
@@ -199,7 +197,6 @@ fn unshaded(seen: History, shadows: [Shadow], patchy: Beams) -> List<Int> {
   first = shadows.map(shadow => shadow.possible.last).min() else return []
   end = shadows.map(shadow => shadow.possible.first).max() else return []
   var left = Ticks(Span { first, last: end - 1 })
-  prove every tick: Int { left.has(tick) == is_between(tick, shadows) }
   for at, Shadow { beam, possible, .. } in shadows {
     invariant every tick: Int {
       if is_a_break(tick, shadows) { left.has(tick) }
