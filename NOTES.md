@@ -1,10 +1,8 @@
 # Notes
 
 ## Open questions about the spec
-- **How fine a part has to be measured?** No set of beams can see a needle that passes between two of them. The bounds are for parcels whose parts are at least 30 mm long and wide, with no corner sharper than a right angle. They may be as flat as an envelope. Finer parts can get a wrong class with no warning: a 10 mm rod that runs along six dead beams is missed, and so is the height of a 3 mm board that stands across a belt at 1,000 mm/s, or of a 12 mm one at 2,000. A finer limit would mean working around fewer dead beams, and a slower belt.
 - **Can a frame's first or last beam be suspect?** The rule asks for both beams next to it, and these have one, so they never are. Side beam 0 mustn't be, since it's all that an envelope darkens. But a loose top beam 0 or 383 still makes up a parcel, and a loose side beam 383 a height, with no upper bounds and no class.
-- **Is a parcel with a neck under 30 mm in one piece?** It's taken not to be. Two parts that meet only at their corners look just like two parcels if the joint passes between working beams, so they're refused, even where they'd have had the right class. Any neck of 30 mm is seen.
-- **Can the belt rock back as it stops?** It's taken never to run backward. One tick back would count as 32 m forward, so the parcel in the frame would be lost, with a warning.
+- **Is a parcel with a neck under 30 mm in one piece?** It's taken not to be. Two parts that meet only at their corners look just like two parcels if the joint passes between working beams, so they're refused, even where they'd have had the right class. A neck of 30 mm is seen, unless it runs along seven or more blind beams.
 
 ## Rules that must always hold
 1. My parcel's true size is between the bounds that are printed.
@@ -15,6 +13,7 @@
 6. Room light is never taken for a beam, or for a shadow.
 7. A suspect beam's shadow never makes up a parcel, and never leads to a printed size or class.
 8. I'm never given one size or price for things with empty belt seen between them.
+9. A parcel within README.md's limits doesn't lose its class to rules 7 and 8, unless a beam comes loose.
 
 ## Other rules
 - Of two classes at one price, the one in the earlier row is given. Each row is a class of its own, even if it shares a name and a price, so bounds that run from one to the other get neither.
