@@ -1,12 +1,11 @@
 # Notes
 
 ## Open questions about the spec
-- **Can a frame's first or last beam be suspect?** The rule asks for both beams next to it, and these have one, so they never are. Side beam 0 mustn't be, since it's all that an envelope darkens. But a loose top beam 0 or 383 still makes up a parcel, and a loose side beam 383 a height, with no upper bounds and no class.
-- **Is a parcel with a neck under 30 mm in one piece?** It's taken not to be. Two parts that meet only at their corners look just like two parcels if the joint passes between working beams, so they're refused, even where they'd have had the right class. A neck of 30 mm is seen, unless it runs along seven or more blind beams.
+None.
 
 ## Rules that must always hold
 1. My parcel's true size is between the bounds that are printed.
-2. I'm given a class only when both bounds fall inside it, so I never pay for the wrong one.
+2. I'm given a class only when both bounds fall inside it, of weight as well as size, so it's the right one for every size and weight within them.
 3. A dead beam is never taken as proof of a parcel.
 4. A dead beam is never taken as proof of empty space. It widens the bounds.
 5. Stopping the belt adds nothing to my parcel's length.
@@ -14,20 +13,31 @@
 7. A suspect beam's shadow never makes up a parcel, and never leads to a printed size or class.
 8. I'm never given one size or price for things with empty belt seen between them.
 9. A parcel within README.md's limits doesn't lose its class to rules 7 and 8, unless a beam comes loose.
+10. Within README.md's limits, my parcel's true weight is between the bounds that are printed. No neighbor, stop, dead beam or dead scale makes them wrong.
+11. Weighing changes no size, and a table with no `weight` column has nothing weighed.
 
 ## Other rules
 - Of two classes at one price, the one in the earlier row is given. Each row is a class of its own, even if it shares a name and a price, so bounds that run from one to the other get neither.
 - A price table is refused if it has no classes, a heading twice, cells under a blank heading, or a row whose limits don't go down from longest to shortest.
-- A parcel with a missing upper bound gets no class, even from a row that has no limits.
+- A parcel with a missing upper bound on a side gets no class, even from a row that has no limits.
 - If the length has no upper bound, neither has the height, since the highest part may have been missed.
 - If rectangles that lie different ways are nearly equal in area, as around a triangle, the bounds cover them all.
 - A parcel is printed about 110 mm after it leaves the top frame. If a top beam has just died, that waits for up to 3 m of belt, until the beam is known to be dead.
+- If parcels are weighed, each is printed once its front has left the scale and all that has passed the top frame by then is measured or known to be dead. Whatever comes behind it waits its turn.
 - A beam is blind for a parcel if more than 20 mm of it passed with no usable reading. It's used again once it reads clear.
-- A beam that's dark at power-on, or for more than 3 m of belt, is dead and not suspect, even if it comes back. So is a side beam that's still dark when the parcel is printed. The parcel is measured without it.
+- A beam that's dark at power-on, or for more than 3 m of belt, is dead and not suspect, even if it comes back. So is a side beam that's still dark when the parcel is measured. The parcel is measured without it.
+- A frame's first and last beams are never suspect, since they have one neighbor.
 - Of several suspect beams, the lowest numbered is named, top before side. A beam is suspect only for the shadow that made it so.
 - A shadow's 10 mm are added up over all of it, and leave out belt on which its own beam or a neighbor gave no usable reading.
 - A top shadow isn't suspect if it could be the tip of a parcel's corner, whose other shadows fell between readings. That takes a fast belt, and a parcel within a few beams of it.
 - Empty belt of any length counts, if every working beam was clear at the same place. So a parcel whose middle passes along a wide run of blind beams is refused as more than one.
+- A neck under 30 mm doesn't make one piece, so parts that meet only at their corners may be refused as more than one parcel.
 - Up to six beams in a row that are briefly dazzled or dim don't count as working there. If every beam is blind for a parcel, belt is empty only where no seven in a row failed to read clear.
 - The run ends with a warning if seven or more top beams in a row were each blind at some time.
-- A scene isn't checked for sense. A parcel that's beside the belt goes unseen, and a part that's 60 mm or more behind the rest is measured as a parcel of its own.
+- A `weight` column has parcels weighed even if all its cells are blank.
+- Whether a parcel fits on the scale goes by the belt that it takes up, so a long one may fit if it's turned.
+- A reason for no weight applies if it leaves no reading that the reasons before it had left. So a parcel that was alone for a moment, on a dead scale, gets `the scale read nothing`.
+- The doubt about where a shadow or blind belt ends is 8 mm, plus the belt that went unread there, which is 20 mm at most.
+- Belt is unknown to the scale only where seven beams in a row were blind at the same place. The first 20 mm after power-on don't count, since no part fits in them.
+- The scale is read once in each round of the scan, which can be 17 mm of belt at 2,000 mm/s. If it works for less than that, it may read nothing.
+- A scene isn't checked for sense. A parcel that's beside the belt goes unseen but still loads the scale, and a part that's 60 mm or more behind the rest is measured as a parcel of its own.
