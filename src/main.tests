@@ -18,6 +18,7 @@ fn with_tool(scene: fn()) {
       ("prices", table_text),
       ("market", market),
       ("girth", girth),
+      ("extra", girth.replace("girth", "volume")),
       ("empty", heading),
       ("belt", "box 100x80x50 turn=30\n"),
     ],
@@ -189,7 +190,16 @@ test "bad input ends with 2, before anything is measured" with scenarios {
 
 test "a table with an extra column is refused, and the column is named" with scenarios {
   with_tool(() => {
-    ran = run_command("--prices girth", input: "box 400x300x200\n")
-    expect ran.exit_code == 2 and ran.stdout == "" and ran.stderr.contains("\"girth\"")
+    ran = run_command("--prices extra", input: "box 400x300x200\n")
+    expect ran.exit_code == 2 and ran.stdout == "" and ran.stderr.contains("\"volume\"")
+  })
+}
+
+test "a girth column limits a class, and has nothing weighed" with scenarios {
+  with_tool(() => {
+    expect run_command("--prices girth", input: "box 400x300x200\n") == CommandResult {
+      stdout: "parcel 1\n  length  398 to 409 mm\n  width   297 to 310 mm\n  height  199 to 205 mm\n"
+        + "  class   Large, price 9.00\n",
+    }
   })
 }

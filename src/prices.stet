@@ -14,9 +14,12 @@ pub data Class {
   middle: Millimeters? = none,
   shortest: Millimeters? = none,
   total: Millimeters? = none,
+  girth: Millimeters? = none,
 }
 
 Class is csv.Csv { name as "class" }
+
+const optional_columns: [Str] = ["girth"]
 
 fn is_within(value: Int, limit: Millimeters?) -> Bool { limit is not some(most) or value <= most }
 
@@ -40,7 +43,8 @@ pub fn Class.takes(self, size: Dimensions) -> Bool {
         == (a <= (@longest else a)
           and b <= (@middle else b)
           and c <= (@shortest else c)
-          and (if @total is some(most) { a + b + c <= most }))
+          and (if @total is some(most) { a + b + c <= most })
+          and (if @girth is some(most) { a + 2 * b + 2 * c <= most }))
     }
   }
 
@@ -48,6 +52,7 @@ pub fn Class.takes(self, size: Dimensions) -> Bool {
   claim every a: Millimeters, b: Millimeters, c: Millimeters {
     if are_sides_of(size, a, b, c)
         and @total is none
+        and @girth is none
         and (@longest, @middle, @shortest) is (some(long), some(middle), some(short))
         and long >= middle >= short
         and a <= long
@@ -61,6 +66,7 @@ pub fn Class.takes(self, size: Dimensions) -> Bool {
     and is_within(size.middle(), @middle)
     and is_within(size.shortest(), @shortest)
     and is_within(size.total(), @total)
+    and is_within(size.girth(), @girth)
 }
 
 // Returns the row of the cheapest class that takes this size, and of several, the first.
@@ -149,20 +155,21 @@ fn extra_columns(rows: [List<Text>]) -> List<Text> {
   extra
 }
 
-// Every column has to be there, and no other, so that no limit can be lifted or passed over.
+// Every column but the optional ones has to be there, and no other, so that a misspelled heading
+// can't lift a limit.
 pub fn parse(text: Str) -> List<Class> {
   rows = csv.rows(text, ',') catch e { fail InvalidTable { message: "{e}" } }
   extra = extra_columns(rows)
   if not extra.is_empty() {
-    expected = csv.column_names<Class>().join(",")
+    needed = csv.column_names<Class>().filter(name => not optional_columns.has(name)).join(",")
     fail InvalidTable {
-      message: "didn't expect {extra.join(" or ")}; a table has one each of {expected}",
+      message: "didn't expect {extra.join(" or ")}; a table has one each of {needed}, "
+        + "and may have {optional_columns.join(",")}",
     }
   }
 
-  classes = csv.decode<Class>(text, ',', csv.RecordOptions { trim_cells: true }) catch e {
-    fail InvalidTable { message: "{e}" }
-  }
+  options = csv.RecordOptions { allow_missing: optional_columns, trim_cells: true }
+  classes = csv.decode<Class>(text, ',', options) catch e { fail InvalidTable { message: "{e}" } }
 
   if classes.is_empty() { fail InvalidTable { message: "there are no classes" } }
   if classes.first_where(class => not class.has_ranked_limits()) is some(class) {

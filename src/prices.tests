@@ -38,6 +38,14 @@ test "each column limits its own side, up to and including its number" {
   }
 }
 
+test "girth is the longest side and twice each of the others, whichever way it stands" {
+  class = parse("girth,{heading}1400,A,1,,,,\n")[0]
+  for (length, width, height) in [(400, 300, 200), (300, 200, 400), (1000, 100, 100)] {
+    expect class.takes(Dimensions { length, width, height })
+    expect not class.takes(Dimensions { length, width, height: height + 1 })
+  }
+}
+
 test "bounds on both sides of a limit give no class" {
   expect classify(sample(), between([300, 200, 100], [301, 200, 100])) == :between(2, 0)
   expect classify(sample(), between([500, 300, 200], [501, 300, 200])) == :at_least(0)
@@ -68,6 +76,9 @@ test "a table with a mistake is refused" {
     "{heading}A,1,,,,60cm\n",
     "{heading},1,,,,600\n",
     "{heading}A,1\n",
+    "class,price,longest,middle,shortest,girth\nA,1,,,,600\n",
+    "girth,{heading}-1,A,1,,,,\n",
+    "girth,girth,{heading}900,800,A,1,,,,\n",
   )
   expect parse(text) fails InvalidTable { .. }
 }
@@ -91,7 +102,7 @@ test "a table is read, in any order, exactly when nothing in it would be passed 
     ("shortest", "200", ""),
     ("total", "", "900"),
   ]
-  name = each("", " ", "girth", " max weight", "Total", "total", "class")
+  name = each("", " ", "girht", " max weight", "Total", "total", "class")
   cells = each(("", ""), (" ", ""), ("500", ""), ("", "0"))
   var columns = six + [(name, cells.0, cells.1)], rng = random.new(each(0..12))
   columns.grow_by(rng.below(3), ("", "", ""))

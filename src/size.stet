@@ -8,6 +8,7 @@ pub fn Dimensions.total(self) -> Int { @length + @width + @height }
 pub fn Dimensions.longest(self) -> Int { max(@length, max(@width, @height)) }
 pub fn Dimensions.shortest(self) -> Int { min(@length, min(@width, @height)) }
 pub fn Dimensions.middle(self) -> Int { @total() - @longest() - @shortest() }
+pub fn Dimensions.girth(self) -> Int { @longest() + 2 * (@middle() + @shortest()) }
 
 // The true value is from `low` to `high`. There's no `high` if the beams can't rule out any value.
 pub data Bounds { low: Millimeters, high: Millimeters? }
