@@ -5,6 +5,8 @@ import ./rig { Beam, Frame, Level, beam_count, beam_pitch, ticks_per_mm }
 
 const belt_center = F64(beam_count * beam_pitch) / F64(2 * ticks_per_mm)
 
+pub const usual_grams = 500
+
 // A drum stands upright, and its length and width are both its diameter.
 pub type Shape = box | drum
 
@@ -21,7 +23,13 @@ pub data Part {
 pub type Parts = List<Part> where it.size > 0
 
 // `turn` is in degrees from the belt's direction, and `shift` is from the belt's center line.
-pub data Parcel { parts: Parts, front: F64, turn: F64 = 0.0, shift: F64 = 0.0 }
+pub data Parcel {
+  parts: Parts,
+  front: F64,
+  turn: F64 = 0.0,
+  shift: F64 = 0.0,
+  grams: Int = usual_grams,
+}
 
 pub type Condition = dead | dim | revived | dazzled | shaded
 pub type Speed = Int where 1 <= it <= 5000  // millimeters per second
@@ -31,6 +39,7 @@ pub type Action =
   | stop(Duration)
   | light(level: Level, flicker: Level)
   | beams(frame: Frame, first: Beam, last: Beam, condition: Condition)
+  | scale(is_working: Bool)
 
 pub data Event { at: F64, action: Action }
 pub data Scene { parcels: List<Parcel> = [], events: List<Event> = [] }

@@ -4,6 +4,7 @@ import ./scene { Action, Condition, Event, Parcel, Part, Scene, Shape }
 
 const longest_mm = 10_000
 const longest_stop_seconds = 3600
+const heaviest_grams = 100_000
 
 // However small the gap, the scanner sees an empty belt first, and so finds its working beams.
 const first_front = 150.0
@@ -36,6 +37,13 @@ fn Words.new(line: Str) -> Words {
 
 fn Words.next(edit self, expected: Str) -> Text {
   @plain.pop_front() else fail Mistake { message: "expected {expected}" }
+}
+
+// Removes the next word if it's this one, and returns whether it was.
+fn Words.skip(edit self, word: Str) -> Bool {
+  is_next = @plain.first() is some(next) and next == word
+  if is_next { _ = @plain.pop_front() }
+  is_next
 }
 
 fn Words.number(edit self, name: Str, low: Int, high: Int) -> Int {
@@ -81,7 +89,11 @@ fn Words.beams(edit self, condition: Condition) -> Action {
 }
 
 fn Words.action(edit self, keyword: Str) -> Action {
-  if Condition.from_name(keyword) is some(condition) { return @beams(condition) }
+  if Condition.from_name(keyword) is some(condition) {
+    if condition is :dead | :revived and @skip("scale") { return :scale(condition is :revived) }
+    return @beams(condition)
+  }
+
   match keyword {
     "speed" => :speed(@number("the speed", 1, 5000))
     "stop" => :stop(Duration.from_seconds(@number("the seconds", 0, longest_stop_seconds)))
@@ -113,8 +125,9 @@ fn Builder.place(self, cue: Cue) -> F64 {
 fn Builder.add_parcel(edit self, shape: Shape, edit words: Words) {
   part = words.part(shape)
   turn = F64(words.option("turn", -360, 360) else 0)
+  grams = words.option("weight", 1, heaviest_grams) else scene.usual_grams
   front = @next_front()
-  @parcels.push(Parcel { parts: [part], front, turn, shift: words.offset("shift") })
+  @parcels.push(Parcel { parts: [part], front, turn, shift: words.offset("shift"), grams })
 }
 
 fn Builder.add_part(edit self, edit words: Words) {

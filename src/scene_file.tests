@@ -37,6 +37,19 @@ test "beams are revived with the frames, ranges and timing of dead ones" {
   ]
 }
 
+test "a parcel weighs 500 g, unless its first line says otherwise" {
+  parcels = parse("box 9x9x9\ndrum 9x9 weight=1\nbox 9x9x9 weight=100000\nand box 9x9x9").parcels
+  expect parcels.map(parcel => parcel.grams) == [500, 1, 100_000]
+}
+
+test "the scale dies and is revived with the timing of beams" {
+  expect parse("dead scale\nbox 100x100x10\nrevived scale at=40\ndead scale").events == [
+    Event { at: 0.0, action: :scale(false) },
+    Event { at: 190.0, action: :scale(true) },
+    Event { at: 400.0, action: :scale(false) },
+  ]
+}
+
 test "an event is halfway between two parcels, even if their gap is set after it" {
   played = parse("box 100x100x10\ndead top 170-215\ngap 60\nbox 50x50x50")
   expect played.parcels[0].back() == 250.0 and played.parcels[1].front == 310.0
@@ -91,17 +104,25 @@ table mistakes(row: Int) -> (Str, Str) {
   8    => ("dead top 9-8", "the last beam has to be a whole number from 9 to 383")
   9    => ("dead left 1", "expected top or side")
   10   => ("stop 1 2", "didn't expect 2")
+  11   => ("box 1x1x1 weight=0", "weight has to be a whole number from 1 to 100000")
+  12   => ("box 1x1x1 weight=100001", "weight has to be a whole number from 1 to 100000")
+  13   => ("dim scale", "expected top or side")
+  14   => ("dead scale 3", "didn't expect 3")
   else => ("at=3", "expected a word before the options")
 }
 
 test "a mistake is reported with its line" {
-  (line, message) = mistakes(each(0..12))
+  (line, message) = mistakes(each(0..16))
   _ = parse("# a comment\n{line}") catch e {
     expect e == InvalidScene { line_number: 2, message }
     return
   }
 
   panic("it was accepted")
+}
+
+test "a later part has no weight of its own" {
+  expect parse("box 9x9x9\nand box 9x9x9 weight=5") fails InvalidScene { line_number: 2, .. }
 }
 
 test "damaged text is read or refused, and never panics" (position: u8, damage: Text) {

@@ -1,6 +1,6 @@
 // A simulated rig, which plays a scene. Its time passes only as samples are taken.
 import random
-import ./rig { Beam, Frame, Level, Rig, beam_count, full_scale, ticks_per_mm }
+import ./rig { Beam, Frame, Level, Load, Rig, beam_count, full_scale, ticks_per_mm }
 import ./scene { Action, Condition, Event, Scene, Solid, Speed }
 
 const sample_micros = 3
@@ -15,11 +15,17 @@ const dim_strength = 200
 
 data Channel { strength: Int = full_strength, is_dazzled: Bool = false }
 
+// A parcel's weight, which is spread evenly over the belt from `front` to `back`.
+data Burden { front: F64, back: F64, grams: F64 }
+
 pub type Simulator {
-  solids: List<Solid>,  // in order of their fronts
-  events: List<Event>,  // the next one last
+  solids: List<Solid>,    // in order of their fronts
+  burdens: List<Burden>,  // likewise
+  events: List<Event>,    // the next one last
   end: F64,
-  passed: Size = 0,  // how many solids have left both frames
+  passed: Size = 0,    // how many solids have left both frames
+  unloaded: Size = 0,  // how many burdens have left the scale
+  is_scale_working: Bool = true,
   channels: [[Channel; beam_count]; 2] = [[Channel {}; beam_count]; 2],
   nanometers: Int = 0,
   speed: Speed = 400,
@@ -32,11 +38,14 @@ pub type Simulator {
 
 pub fn Simulator.new(played: Scene) -> Simulator {
   solids = played.parcels.flat_map(parcel => parcel.solids()).sorted_by(solid => solid.front)
+  burdens = played.parcels
+    .map(parcel => Burden { front: parcel.front, back: parcel.back(), grams: F64(parcel.grams) })
+    .sorted_by(burden => burden.front)
   events = played.events.sorted_by(event => event.at).reversed()
   var last = 0.0
   for solid in solids { last = max(last, solid.back) }
   for event in events { last = max(last, event.at) }
-  Simulator { solids, events, end: last + run_out_mm }
+  Simulator { solids, burdens, events, end: last + run_out_mm }
 }
 
 fn to_mm(ticks: Int) -> F64 { F64(ticks) / F64(ticks_per_mm) }
@@ -61,6 +70,7 @@ fn Simulator.apply(edit self, action: Action) {
     :beams(frame, first, last, condition) => for beam in first..=last {
       @channels[Int(frame)][beam].enter(condition)
     }
+    :scale(is_working) => @is_scale_working = is_working
   }
 }
 
@@ -88,6 +98,22 @@ fn Simulator.is_blocked(edit self, frame: Frame, beam: Beam) -> Bool {
   false
 }
 
+fn Simulator.grams_on_platform(edit self) -> F64 {
+  (first, last) = (@travel() - to_mm(rig.platform_end), @travel() - to_mm(rig.platform_start))
+  while @unloaded < @burdens.size and @burdens[@unloaded].back < first { @unloaded += 1 }
+
+  var total = 0.0
+  for Burden { front, back, grams } in @burdens[@unloaded..] {
+    if front > last { break }
+
+    // The share comes first, so that it's exactly 1 for a parcel that's wholly on the platform.
+    share = max(min(back, last) - max(front, first), 0.0) / (back - front)
+    total += share * grams
+  }
+
+  total
+}
+
 // A steady level, with a triangle wave on top of it, and noise of up to 16 either way.
 fn Simulator.room_light(edit self) -> Int {
   wave = (2 * (@samples % flicker_samples) - flicker_samples).abs()
@@ -106,6 +132,13 @@ pub Simulator is Rig {
 
   fn encoder(self) -> u16 {
     u16.wrap(first_count + @nanometers * ticks_per_mm / nanometers_per_mm)
+  }
+
+  fn load(edit self) -> Load {
+    if not @is_scale_working { return 0 }
+
+    grams = @grams_on_platform().floor().to_int_clamped(0, rig.max_load)
+    grams - grams % rig.load_step
   }
 
   fn expects_parcels(self) -> Bool { @travel() < @end }

@@ -62,3 +62,41 @@ test "a turned parcel starts at its front corner" {
   expect (Parcel { ..parcel, turn: 90.0 }.back() - 350.0).abs() < 1e-9
   expect (Parcel { ..parcel, turn: -36.8699 }.back() - 550.0).abs() < 1e-3
 }
+
+// Runs the belt to just past a place, and reads the scale there.
+fn load_at(mm: Int) -> Int {
+  _ = read_at(mm, :top, [0])
+  Rig.load()
+}
+
+// Boxes that are 100 mm long and 300 mm apart, from 10 mm on.
+fn boxes(weights: [Int], events: [Event] = []) -> Simulator {
+  box = Part { length: 100.0, width: 80.0, height: 30.0 }
+  parcels = List.filled_by(weights.size, at => Parcel {
+    parts: [box],
+    front: 10.0 + 400.0 * F64(at),
+    grams: weights[at],
+  })
+
+  Simulator(Scene { parcels, events })
+}
+
+test "the scale reads the share of each parcel that's on it, rounded down to 10 g"
+    with Rig = boxes([1020, 2009]) {
+  expect [209, 260, 310, 609].map(mm => load_at(mm)) == [0, 510, 1020, 1020]
+  expect [660, 710, 1409, 1435].map(mm => load_at(mm)) == [2020, 3020, 3020, 2770]
+  expect [1510, 1809, 1910].map(mm => load_at(mm)) == [2000, 2000, 0]
+}
+
+test "the scale reads from 10 to 30,000 g" {
+  (grams, expected) = each((9, 0), (10, 10), (29_999, 29_990), (30_000, 30_000), (100_000, 30_000))
+  with Rig = boxes([grams]) { expect load_at(400) == expected }
+}
+
+test "a dead scale reads 0 until it's revived"
+    with Rig = boxes(
+      [700],
+      [Event { at: 400.0, action: :scale(false) }, Event { at: 500.0, action: :scale(true) }],
+    ) {
+  expect [399, 401, 499, 501].map(mm => load_at(mm)) == [700, 0, 0, 700]
+}

@@ -585,6 +585,7 @@ StillRig is Rig {
   }
 
   fn encoder(self) -> u16 { 0 }
+  fn load(self) -> rig.Load { 0 }
   fn expects_parcels(self) -> Bool { true }
 }
 
