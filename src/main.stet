@@ -4,17 +4,20 @@
 import cli
 import io
 import system
-import ./prices { Class }
+import ./prices { Tariff }
 import ./report
 import ./rig { Rig }
 import ./scene { Scene }
 import ./scene_file
 import ./simulator { Simulator }
+import ./size { any_weight }
 import ./sizer
 
 // Sizes the parcels on a simulated belt, and gives each a class from a price table.
 data Options {
-  prices: cli.File,  // a CSV file with the columns class,price,longest,middle,shortest,total
+  // a CSV file with the columns class,price,longest,middle,shortest,total, and any of
+  // weight,divisor,girth
+  prices: cli.File,
   // what's on the belt, with lines like "box 300x200x150 turn=25" (default: standard input)
   scene: cli.File?,
 }
@@ -23,7 +26,7 @@ Options is cli.Cli { prices as "-p --prices", scene as "SCENE" }
 
 type BadInput { message: Text }
 
-fn read_prices(file: cli.File) -> List<Class> {
+fn read_prices(file: cli.File) -> Tariff {
   text = io.read_text(file.path()) catch e { fail BadInput { message: e.unquoted() } }
   prices.parse(text) catch e { fail BadInput { message: "{file.text()}: {e.message}" } }
 }
@@ -41,19 +44,19 @@ fn read_scene(file: cli.File?) -> Scene {
 }
 
 // Returns whether every parcel was seen and given a class, with no warning.
-fn size_parcels(classes: [Class]) -> Bool {
+fn size_parcels(tariff: Tariff) -> Bool {
   // The class that's printed with some bounds is the one for those bounds.
   claim before report.parcel(_, scan, rows, verdict) {
-    rows == classes and verdict == prices.classify(classes, scan.measurement)
+    rows == tariff.classes and verdict == prices.classify(rows, scan.measurement, any_weight)
   }
 
   var count = 0, is_all_well = true
   unwatched = sizer.run(finding => match finding {
     :measured(scan) => {
-      verdict = prices.classify(classes, scan.measurement)
+      verdict = prices.classify(tariff.classes, scan.measurement, any_weight)
       count += 1
       if verdict is not :class(_) { is_all_well = false }
-      Console.print(report.parcel(count, scan, classes, verdict))
+      Console.print(report.parcel(count, scan, tariff.classes, verdict))
     }
     :refused(reason) => {
       if reason is not :no_parcel(_) { count += 1 }
@@ -69,11 +72,11 @@ fn size_parcels(classes: [Class]) -> Bool {
 
 fn main() -> u8 {
   options = cli.read<Options>("parcel-sizer") catch e { return cli.report(e) }
-  (classes, played) = (read_prices(options.prices), read_scene(options.scene)) catch e {
+  (tariff, played) = (read_prices(options.prices), read_scene(options.scene)) catch e {
     return io.report(2, "parcel-sizer: {system.unquoted_line(e.message)}")
   }
 
   with Rig = Simulator(played) {
-    if size_parcels(classes) { 0 } else { 1 }
+    if size_parcels(tariff) { 0 } else { 1 }
   }
 }

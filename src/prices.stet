@@ -1,10 +1,11 @@
 // The operator's price table, and the class that it gives a measured parcel.
 import csv
-import ./size { Dimensions, Measurement, Millimeters }
+import ./size { Bounds, Dimensions, Grams, Measurement, Millimeters }
 
 pub type Money = Decimal(2)
 pub type Price = Money where it >= 0, "can't be negative"
 pub type Name = Text where not it.is_empty(), "can't be blank"
+pub type Divisor = Size where it >= 1, "has to be at least 1"
 
 // One row of the table. A limit that's none doesn't apply.
 pub data Class {
@@ -14,12 +15,18 @@ pub data Class {
   middle: Millimeters? = none,
   shortest: Millimeters? = none,
   total: Millimeters? = none,
+  weight: Grams? = none,
+  // The volume, divided by this, is held to the weight limit too.
+  divisor: Divisor? = none,
   girth: Millimeters? = none,
 }
 
 Class is csv.Csv { name as "class" }
 
-const optional_columns: [Str] = ["girth"]
+const optional_columns: [Str] = ["weight", "divisor", "girth"]
+
+// Parcels are weighed if the table has a weight column, whatever is in it.
+pub data Tariff { classes: List<Class>, is_by_weight: Bool }
 
 fn is_within(value: Int, limit: Millimeters?) -> Bool { limit is not some(most) or value <= most }
 
@@ -34,7 +41,14 @@ spec fn are_sides_of(size: Dimensions, a: Int, b: Int, c: Int) -> Bool {
     or (a == h and b == w and c == l)
 }
 
-// A parcel can be turned any way up, so its sides are compared by rank.
+// The limit is multiplied, where the volume would be divided, so that nothing is rounded.
+fn Class.takes_volume(self, size: Dimensions) -> Bool {
+  (some(most), some(divisor)) = (@weight, @divisor) else return true
+  size.volume() <= i128(most) * i128(divisor)
+}
+
+// Whether it takes this size at 0 g. A parcel can be turned any way up, so its sides are compared
+// by rank.
 pub fn Class.takes(self, size: Dimensions) -> Bool {
   // Limits are inclusive, and a blank one doesn't apply. This shares no helper with the code.
   claim every a: Millimeters, b: Millimeters, c: Millimeters {
@@ -44,7 +58,10 @@ pub fn Class.takes(self, size: Dimensions) -> Bool {
           and b <= (@middle else b)
           and c <= (@shortest else c)
           and (if @total is some(most) { a + b + c <= most })
-          and (if @girth is some(most) { a + 2 * b + 2 * c <= most }))
+          and (if @girth is some(most) { a + 2 * b + 2 * c <= most })
+          and (if (@weight, @divisor) is (some(most), some(divisor)) {
+            a * b * c <= most * divisor
+          }))
     }
   }
 
@@ -53,6 +70,7 @@ pub fn Class.takes(self, size: Dimensions) -> Bool {
     if are_sides_of(size, a, b, c)
         and @total is none
         and @girth is none
+        and @divisor is none
         and (@longest, @middle, @shortest) is (some(long), some(middle), some(short))
         and long >= middle >= short
         and a <= long
@@ -67,23 +85,34 @@ pub fn Class.takes(self, size: Dimensions) -> Bool {
     and is_within(size.shortest(), @shortest)
     and is_within(size.total(), @total)
     and is_within(size.girth(), @girth)
+    and @takes_volume(size)
 }
 
-// Returns the row of the cheapest class that takes this size, and of several, the first.
-fn cheapest(classes: [Class], size: Dimensions) -> Size? {
+// `grams` is none for a weight with no upper bound, which is over every limit.
+fn Class.carries(self, size: Dimensions, grams: Grams?) -> Bool {
+  claim result
+    == (@takes(size) and if @weight is some(most) { grams is some(weight) and weight <= most })
+
+  is_light = if grams is some(weight) { is_within(weight, @weight) } else { @weight is none }
+  is_light and @takes(size)
+}
+
+// Returns the row of the cheapest class that carries this parcel, and of several, the first.
+fn cheapest(classes: [Class], size: Dimensions, grams: Grams?) -> Size? {
   claim if result is none {
-    every class in classes { not class.takes(size) }
+    every class in classes { not class.carries(size, grams) }
   }
 
   claim if result is some(best) {
-    best < classes.size and classes[best].takes(size) and every row, class in classes {
-      if class.takes(size) { (classes[best].price, best) <= (class.price, row) }
+    best < classes.size and classes[best].carries(size, grams) and every row, class in classes {
+      if class.carries(size, grams) { (classes[best].price, best) <= (class.price, row) }
     }
   }
 
   var found: Size? = none
   for row, class in classes {
-    if class.takes(size) and (found is not some(best) or class.price < classes[best].price) {
+    if class.carries(size, grams)
+        and (found is not some(best) or class.price < classes[best].price) {
       found = row
     }
   }
@@ -95,37 +124,62 @@ fn cheapest(classes: [Class], size: Dimensions) -> Size? {
 pub type Verdict =
   | class(Size)
   | between(smallest: Size, largest: Size)
-  | at_least(Size)  // The upper bounds are missing, or no class takes them.
+  | at_least(Size)  // The upper bounds on size are missing, or this class doesn't take them.
+  | may_be_too_heavy(Size)
   | too_large
+  | too_heavy
 
-pub fn classify(classes: [Class], measured: Measurement) -> Verdict {
+spec fn is_allowed(measured: Measurement, weight: Bounds, size: Dimensions, grams: Int) -> Bool {
+  measured.allows(size) and weight.low <= grams <= (weight.high else grams)
+}
+
+pub fn classify(classes: [Class], measured: Measurement, weight: Bounds) -> Verdict {
   // A class is assigned exactly when both bounds fall inside it.
   claim every row: Size {
     (result == :class(row))
       == (measured.largest() is some(largest)
-        and cheapest(classes, measured.smallest()) == row
-        and cheapest(classes, largest) == row)
+        and cheapest(classes, measured.smallest(), weight.low) == row
+        and cheapest(classes, largest, weight.high) == row)
   }
 
-  // Whatever its true size within the bounds, the parcel fits, and no cheaper class would take it.
-  claim every size: Dimensions {
-    if result is :class(row) and measured.allows(size) {
-      row < classes.size and classes[row].takes(size) and every other in classes {
-        if other.takes(size) { classes[row].price <= other.price }
+  // Whatever its true size and weight within the bounds, the parcel fits, and no cheaper class
+  // would carry it.
+  claim every size: Dimensions, grams: Grams {
+    if result is :class(row) and is_allowed(measured, weight, size, grams) {
+      row < classes.size and classes[row].carries(size, grams) and every other in classes {
+        if other.carries(size, grams) { classes[row].price <= other.price }
       }
     }
   }
 
-  // A parcel that some class might take isn't turned away.
-  claim every size: Dimensions {
-    if result is :too_large and measured.allows(size) {
-      every class in classes { not class.takes(size) }
+  // A parcel that some class might carry isn't turned away.
+  claim every size: Dimensions, grams: Grams {
+    if result is :too_large | :too_heavy and is_allowed(measured, weight, size, grams) {
+      every class in classes { not class.carries(size, grams) }
     }
   }
 
-  low = cheapest(classes, measured.smallest()) else return :too_large
+  // The weight is blamed exactly when the size would have done at 0 g.
+  claim if result is :too_large | :too_heavy {
+    (result is :too_heavy) == any class in classes { class.carries(measured.smallest(), 0) }
+  }
+
+  claim if result is :at_least(row) | :may_be_too_heavy(row) {
+    row < classes.size
+      and (result is :may_be_too_heavy(_))
+        == (measured.largest() is some(largest) and classes[row].carries(largest, 0))
+  }
+
+  smallest = measured.smallest()
+  low = cheapest(classes, smallest, weight.low) else {
+    return if classes.any(class => class.takes(smallest)) { :too_heavy } else { :too_large }
+  }
+
   largest = measured.largest() else return :at_least(low)
-  high = cheapest(classes, largest) else return :at_least(low)
+  high = cheapest(classes, largest, weight.high) else {
+    return if classes[low].takes(largest) { :may_be_too_heavy(low) } else { :at_least(low) }
+  }
+
   if low == high { :class(low) } else { :between(low, high) }
 }
 
@@ -157,7 +211,7 @@ fn extra_columns(rows: [List<Text>]) -> List<Text> {
 
 // Every column but the optional ones has to be there, and no other, so that a misspelled heading
 // can't lift a limit.
-pub fn parse(text: Str) -> List<Class> {
+pub fn parse(text: Str) -> Tariff {
   rows = csv.rows(text, ',') catch e { fail InvalidTable { message: "{e}" } }
   extra = extra_columns(rows)
   if not extra.is_empty() {
@@ -178,5 +232,10 @@ pub fn parse(text: Str) -> List<Class> {
     }
   }
 
-  classes
+  if classes.first_where(class => class.divisor is not none and class.weight is none)
+      is some(class) {
+    fail InvalidTable { message: "class {class.name}: a divisor needs a weight in its row" }
+  }
+
+  Tariff { classes, is_by_weight: rows[0].any(heading => heading.trim() == "weight") }
 }

@@ -1,11 +1,11 @@
 import random
-import ./size { Bounds }
+import ./size { any_weight }
 
 const heading = "class,price,longest,middle,shortest,total\n"
 
 // The rows aren't in order of price.
 fn sample() -> List<Class> {
-  parse("{heading}Large,9.50,,,,1000\nFlat,2,340,250,30,\nSmall, 4.20,,,,600\n")
+  parse("{heading}Large,9.50,,,,1000\nFlat,2,340,250,30,\nSmall, 4.20,,,,600\n").classes
 }
 
 fn between(low: [Size; 3], high: [Size; 3]) -> Measurement {
@@ -17,18 +17,18 @@ fn between(low: [Size; 3], high: [Size; 3]) -> Measurement {
 }
 
 test "both bounds in one class give the cheapest that fits" {
-  expect classify(sample(), between([290, 190, 20], [300, 200, 30])) == :class(1)
-  expect classify(sample(), between([290, 190, 90], [300, 200, 100])) == :class(2)
-  expect classify(sample(), between([301, 200, 100], [310, 210, 110])) == :class(0)
+  expect classify(sample(), between([290, 190, 20], [300, 200, 30]), any_weight) == :class(1)
+  expect classify(sample(), between([290, 190, 90], [300, 200, 100]), any_weight) == :class(2)
+  expect classify(sample(), between([301, 200, 100], [310, 210, 110]), any_weight) == :class(0)
 }
 
 test "a parcel may stand on any side" {
-  expect classify(sample(), between([240, 20, 330], [250, 30, 340])) == :class(1)
-  expect classify(sample(), between([251, 20, 330], [260, 30, 340])) == :class(0)
+  expect classify(sample(), between([240, 20, 330], [250, 30, 340]), any_weight) == :class(1)
+  expect classify(sample(), between([251, 20, 330], [260, 30, 340]), any_weight) == :class(0)
 }
 
 test "each column limits its own side, up to and including its number" {
-  class = parse("{heading}A,1,400,300,200,850\n")[0]
+  class = parse("{heading}A,1,400,300,200,850\n").classes[0]
   for (length, width, height) in [(400, 300, 150), (200, 400, 250), (300, 200, 350)] {
     expect class.takes(Dimensions { length, width, height })
   }
@@ -39,7 +39,7 @@ test "each column limits its own side, up to and including its number" {
 }
 
 test "girth is the longest side and twice each of the others, whichever way it stands" {
-  class = parse("girth,{heading}1400,A,1,,,,\n")[0]
+  class = parse("girth,{heading}1400,A,1,,,,\n").classes[0]
   for (length, width, height) in [(400, 300, 200), (300, 200, 400), (1000, 100, 100)] {
     expect class.takes(Dimensions { length, width, height })
     expect not class.takes(Dimensions { length, width, height: height + 1 })
@@ -47,20 +47,91 @@ test "girth is the longest side and twice each of the others, whichever way it s
 }
 
 test "bounds on both sides of a limit give no class" {
-  expect classify(sample(), between([300, 200, 100], [301, 200, 100])) == :between(2, 0)
-  expect classify(sample(), between([500, 300, 200], [501, 300, 200])) == :at_least(0)
-  expect classify(sample(), between([501, 300, 200], [510, 310, 210])) == :too_large
+  expect classify(sample(), between([300, 200, 100], [301, 200, 100]), any_weight) == :between(2, 0)
+  expect classify(sample(), between([500, 300, 200], [501, 300, 200]), any_weight) == :at_least(0)
+  expect classify(sample(), between([501, 300, 200], [510, 310, 210]), any_weight) == :too_large
 }
 
 test "a missing upper bound gives no class" {
   tiny = between([50, 50, 10], [55, 55, 15])
   open = Measurement { ..tiny, height: Bounds { low: 10, high: none } }
-  expect classify(sample(), open) == :at_least(1)
+  expect classify(sample(), open, any_weight) == :at_least(1)
 }
 
 test "of two classes at one price, the first is given" {
-  classes = parse("{heading}A,5,,,,600\nB,5,,,,900\n")
-  expect classify(classes, between([50, 50, 10], [55, 55, 15])) == :class(0)
+  classes = parse("{heading}A,5,,,,600\nB,5,,,,900\n").classes
+  expect classify(classes, between([50, 50, 10], [55, 55, 15]), any_weight) == :class(0)
+}
+
+fn by_weight(rows: Str) -> List<Class> {
+  parse("class,price,longest,middle,shortest,total,weight,divisor\n{rows}").classes
+}
+
+fn weighing(low: Size, high: Size?) -> Bounds { Bounds { low, high } }
+
+test "a class needs both bounds on the weight inside it" {
+  classes = by_weight("Small,4,600,,,,2000,\nLarge,9,,,,,25000,\n")
+  box = between([290, 190, 90], [300, 200, 100])
+  expect classify(classes, box, weighing(1990, 2000)) == :class(0)
+  expect classify(classes, box, weighing(2000, 2010)) == :between(0, 1)
+  expect classify(classes, box, weighing(2010, 2020)) == :class(1)
+  expect classify(classes, box, weighing(25_000, 25_010)) == :may_be_too_heavy(1)
+  expect classify(classes, box, weighing(25_010, 25_020)) == :too_heavy
+  expect classify(classes, box, any_weight) == :may_be_too_heavy(0)
+}
+
+test "a weight with no upper bound fits just the rows with no weight limit" {
+  classes = by_weight("Small,4,600,,,,1000000,\nFreight,40,,,,,,\n")
+  weight = each(any_weight, weighing(30_000, none))
+  expect classify(classes, between([590, 90, 90], [600, 99, 99]), weight) == :between(0, 1)
+  expect classify(classes, between([601, 90, 90], [610, 99, 99]), weight) == :class(1)
+}
+
+test "the weight is blamed only if the size would do at 0 g" {
+  classes = by_weight("Small,4,600,,,,2000,\n")
+  edge = between([595, 90, 90], [605, 99, 99])
+  expect classify(classes, edge, weighing(2000, 2010)) == :at_least(0)
+  expect classify(classes, edge, weighing(2010, 2020)) == :too_heavy
+  expect classify(classes, between([601, 90, 90], [610, 99, 99]), weighing(2010, 2020))
+    == :too_large
+
+  open = Measurement { ..edge, length: Bounds { low: 100, high: none } }
+  expect classify(classes, open, any_weight) == :at_least(0)
+}
+
+test "the volumetric weight isn't rounded, and makes a parcel too large" {
+  classes = by_weight("A,4,,,,,200,5000\n")
+  expect classify(classes, between([99, 99, 99], [100, 100, 100]), weighing(10, 20)) == :class(0)
+
+  // 101 x 9,901 is 1,000,001.
+  expect classify(classes, between([9901, 101, 1], [9901, 101, 1]), weighing(10, 20)) == :too_large
+}
+
+test "the largest limits don't overflow" {
+  most = 1 << 56
+  classes = by_weight("A,4,,,,,{most},{most}\n")
+  expect classes[0].takes(Dimensions { length: 10_000_000_000, width: 768, height: 768 })
+}
+
+test "a divisor under 1, or with no weight in its row, is refused by name" {
+  text = each(
+    "weight,divisor,{heading}2000,0,A,1,,,,\n",
+    "weight,divisor,{heading}2000,-5,A,1,,,,\n",
+    "weight,divisor,{heading}2000,5000,A,1,,,,\n,5000,B,2,,,,\n",
+    "divisor,{heading}5000,A,1,,,,\n",
+  )
+  _ = parse(text) catch e {
+    expect e.message.contains("divisor")
+    return
+  }
+
+  panic("it was accepted")
+}
+
+test "a table is by weight exactly when it has that column, even a blank one" {
+  expect parse(" weight ,{heading},A,1,,,,\n").is_by_weight
+  expect parse("\u{feff}weight,{heading}0,A,1,,,,\n").is_by_weight
+  expect not parse("divisor,girth,{heading},900,weight,1,,,,\n").is_by_weight
 }
 
 test "a table with a mistake is refused" {
@@ -78,6 +149,9 @@ test "a table with a mistake is refused" {
     "{heading}A,1\n",
     "class,price,longest,middle,shortest,girth\nA,1,,,,600\n",
     "girth,{heading}-1,A,1,,,,\n",
+    "weight,{heading}2kg,A,1,,,,\n",
+    "weight,{heading}-1,A,1,,,,\n",
+    "weight,divisor,{heading}2000,0.5,A,1,,,,\n",
     "girth,girth,{heading}900,800,A,1,,,,\n",
   )
   expect parse(text) fails InvalidTable { .. }
@@ -109,10 +183,10 @@ test "a table is read, in any order, exactly when nothing in it would be passed 
   rng.shuffle(edit columns)
 
   is_blank = name.is_blank() and cells.0.is_blank() and cells.1.is_blank()
-  classes = parse(table_of(columns)) catch e {
+  tariff = parse(table_of(columns)) catch e {
     expect not is_blank and e.message.contains(name.trim())
     return
   }
 
-  expect is_blank and classes == parse(table_of(six))
+  expect is_blank and tariff == parse(table_of(six))
 }

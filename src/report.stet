@@ -33,7 +33,9 @@ fn verdict_text(classes: [Class], verdict: Verdict) -> Text {
     :between(low, high) =>
       "none: the bounds run from {class_name(classes[low])} to {class_name(classes[high])}"
     :at_least(low) => "none: it may be too large for {class_name(classes[low])}"
+    :may_be_too_heavy(low) => "none: it may be too heavy for {class_name(classes[low])}"
     :too_large => "none: too large for every class"
+    :too_heavy => "none: too heavy for every class"
   }
 }
 

@@ -1,6 +1,7 @@
 // A parcel's size, and what a scan can say about it.
 
 pub type Millimeters = Size
+pub type Grams = Size
 
 pub data Dimensions { length: Millimeters, width: Millimeters, height: Millimeters }
 
@@ -9,9 +10,12 @@ pub fn Dimensions.longest(self) -> Int { max(@length, max(@width, @height)) }
 pub fn Dimensions.shortest(self) -> Int { min(@length, min(@width, @height)) }
 pub fn Dimensions.middle(self) -> Int { @total() - @longest() - @shortest() }
 pub fn Dimensions.girth(self) -> Int { @longest() + 2 * (@middle() + @shortest()) }
+pub fn Dimensions.volume(self) -> i128 { i128(@length) * i128(@width) * i128(@height) }
 
-// The true value is from `low` to `high`. There's no `high` if the beams can't rule out any value.
-pub data Bounds { low: Millimeters, high: Millimeters? }
+// The true side or weight is from `low` to `high`. There's no `high` if no value is ruled out.
+pub data Bounds { low: Size, high: Size? }
+
+pub const any_weight = Bounds { low: 0, high: none }
 
 pub fn Bounds.has(self, value: Int) -> Bool {
   @low <= value and (@high is not some(high) or value <= high)
