@@ -22,6 +22,11 @@ pub fn could_hide_a_part(blind: Run) -> Bool {
 // What one frame saw of one parcel. `span` is all the belt that the parcel could cover.
 pub data View { history: read History, blind: Beams, span: Span }
 
+// Adds the belt that a corner could reach at each end, between two working beams.
+pub fn with_corners(span: Span) -> Span {
+  Span { first: span.first - widest_opening / 2, last: span.last + 1 + widest_opening / 2 }
+}
+
 // The belt that a parcel could cover, if its shadows surely cover `group`.
 pub fn possible_span(seen: History, group: Span) -> Span {
   // It takes in the parcel's shadows, and the 7 mm that a corner could reach between two beams.
@@ -37,7 +42,7 @@ pub fn possible_span(seen: History, group: Span) -> Span {
     if shadow.sure.overlaps(group) { span = span.joined(shadow.possible) }
   }
 
-  Span { first: span.first - widest_opening / 2, last: span.last + 1 + widest_opening / 2 }
+  with_corners(span)
 }
 
 fn View.shadows(self) -> List<Shadow> {
