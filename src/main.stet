@@ -1,6 +1,6 @@
 // parcel-sizer --prices FILE [SCENE]
 //
-// Plays a scene on the simulated rig, and prints each parcel's size and class.
+// Plays a scene on the simulated rig, and prints each parcel's size, weight and class.
 import cli
 import io
 import system
@@ -10,7 +10,6 @@ import ./rig { Rig }
 import ./scene { Scene }
 import ./scene_file
 import ./simulator { Simulator }
-import ./size { any_weight }
 import ./sizer
 
 // Sizes the parcels on a simulated belt, and gives each a class from a price table.
@@ -47,13 +46,14 @@ fn read_scene(file: cli.File?) -> Scene {
 fn size_parcels(tariff: Tariff) -> Bool {
   // The class that's printed with some bounds is the one for those bounds.
   claim before report.parcel(_, scan, rows, verdict) {
-    rows == tariff.classes and verdict == prices.classify(rows, scan.measurement, any_weight)
+    rows == tariff.classes
+      and verdict == prices.classify(rows, scan.measurement, scan.weight_bounds())
   }
 
   var count = 0, is_all_well = true
-  unwatched = sizer.run(finding => match finding {
+  unwatched = sizer.run(tariff.is_by_weight, finding => match finding {
     :measured(scan) => {
-      verdict = prices.classify(tariff.classes, scan.measurement, any_weight)
+      verdict = prices.classify(tariff.classes, scan.measurement, scan.weight_bounds())
       count += 1
       if verdict is not :class(_) { is_all_well = false }
       Console.print(report.parcel(count, scan, tariff.classes, verdict))

@@ -9,6 +9,15 @@ const market = "{heading}Flat,2.10,340,250,30,\nSize 60,7.50,,,,600\nSize 80,8.5
 const girth = "class,price,longest,middle,shortest,total,girth\n"
   + "Small,5.00,600,,,,500\nLarge,9.00,1000,,,,2000\n"
 
+const carrier = "class,price,longest,middle,shortest,total,weight,divisor,girth\n"
+  + "Letter,2.10,340,250,30,,500,,\nSmall,4.50,600,,,,2000,,\n"
+  + "Medium,7.00,1200,,,,10000,5000,\nLarge,15.00,,,,,25000,6000,2400\n"
+
+const freight = "weight,{heading}2000,Small,4.50,600,,,\n,Freight,40.00,,,,\n"
+
+const stray_divisor = "class,price,longest,middle,shortest,total,weight,divisor\n"
+  + "Small,4.50,600,,,,2000,5000\nLarge,15.00,,,,,,5000\n"
+
 fn with_tool(scene: fn()) {
   table_text = "{heading}Small,4.20,,,,300\nLarge,9,,,,500\n"
   scenarios.run(
@@ -19,6 +28,9 @@ fn with_tool(scene: fn()) {
       ("market", market),
       ("girth", girth),
       ("extra", girth.replace("girth", "volume")),
+      ("carrier", carrier),
+      ("freight", freight),
+      ("stray", stray_divisor),
       ("empty", heading),
       ("belt", "box 100x80x50 turn=30\n"),
     ],
@@ -202,4 +214,258 @@ test "a girth column limits a class, and has nothing weighed" with scenarios {
         + "  class   Large, price 9.00\n",
     }
   })
+}
+
+test "a divisor with no weight is bad input" with scenarios {
+  with_tool(() => {
+    expect run_command("--prices stray", input: "box 200x150x100\n")
+      == refused("stray: class Large: a divisor needs a weight in its row")
+  })
+}
+
+fn expect_run(prices: Str, scene: Str, exit_code: u8, output: Str) {
+  with_tool(() => {
+    expect run_command("--prices {prices}", input: "{scene}\n")
+      == CommandResult { exit_code, stdout: "{output}\n" }
+  })
+}
+
+test "parcels 650 mm apart are weighed, through stops and past dead beams" with scenarios {
+  scene = """
+    dead top 150-151
+    gap 650
+    box 330x210x120 turn=27 weight=1257
+    stop 5 at=900
+    box 280x210x12 turn=-8 weight=499
+    stop 2 at=300
+    box 480x360x110 turn=12 weight=4200
+    and box 520x80x70 along=460
+    """
+  output = """
+    parcel 1
+      length  329 to 341 mm
+      width   209 to 224 mm
+      height  119 to 125 mm
+      weight  1250 to 1260 g
+      without top beams 150-151
+      class   Small, price 4.50
+    parcel 2
+      length  279 to 290 mm
+      width   209 to 220 mm
+      height  11 to 17 mm
+      weight  490 to 500 g
+      without top beams 150-151
+      class   Letter, price 2.10
+    parcel 3
+      length  959 to 968 mm
+      width   359 to 368 mm
+      height  109 to 115 mm
+      weight  4200 to 4210 g
+      without top beams 150-151
+      class   Medium, price 7.00
+    """
+  expect_run("carrier", scene, 0, output)
+}
+
+test "both bounds on the weight have to be inside a class" with scenarios {
+  scene = """
+    gap 700
+    box 280x210x12
+    box 300x200x150 weight=1999
+    box 300x200x150 weight=2000
+    box 300x200x150 weight=25000
+    box 300x200x150 weight=45000
+    """
+  output = """
+    parcel 1
+      length  278 to 288 mm
+      width   209 to 221 mm
+      height  11 to 17 mm
+      weight  500 to 510 g
+      class   none: the bounds run from Letter to Small
+    parcel 2
+      length  298 to 307 mm
+      width   197 to 208 mm
+      height  149 to 155 mm
+      weight  1990 to 2000 g
+      class   Small, price 4.50
+    parcel 3
+      length  298 to 308 mm
+      width   197 to 209 mm
+      height  149 to 155 mm
+      weight  2000 to 2010 g
+      class   none: the bounds run from Small to Medium
+    parcel 4
+      length  298 to 308 mm
+      width   197 to 209 mm
+      height  149 to 155 mm
+      weight  25000 to 25010 g
+      class   none: it may be too heavy for Large
+    parcel 5
+      length  298 to 309 mm
+      width   197 to 210 mm
+      height  149 to 155 mm
+      weight  at least 30000 g
+      class   none: too heavy for every class
+    """
+  expect_run("carrier", scene, 1, output)
+}
+
+test "volumetric weight and girth limit a class" with scenarios {
+  scene = """
+    gap 700
+    box 650x400x300 weight=900
+    box 620x320x250 weight=900
+    box 700x600x500 weight=900
+    box 900x700x100 weight=900
+    """
+  output = """
+    parcel 1
+      length  648 to 658 mm
+      width   397 to 409 mm
+      height  299 to 305 mm
+      weight  900 to 910 g
+      class   Large, price 15.00
+    parcel 2
+      length  618 to 628 mm
+      width   317 to 330 mm
+      height  249 to 255 mm
+      weight  900 to 910 g
+      class   none: the bounds run from Medium to Large
+    parcel 3
+      length  698 to 709 mm
+      width   597 to 609 mm
+      height  499 to 505 mm
+      weight  900 to 910 g
+      class   none: too large for every class
+    parcel 4
+      length  898 to 910 mm
+      width   697 to 711 mm
+      height  99 to 105 mm
+      weight  900 to 910 g
+      class   none: too large for every class
+    """
+  expect_run("carrier", scene, 1, output)
+}
+
+test "a parcel with a close neighbor on each side isn't weighed" with scenarios {
+  scene = """
+    gap 300
+    box 200x150x100 weight=700
+    box 200x150x100 weight=1500
+    box 200x150x100 weight=3000
+    """
+  output = """
+    parcel 1
+      length  198 to 208 mm
+      width   149 to 159 mm
+      height  99 to 105 mm
+      weight  700 to 710 g
+      class   Small, price 4.50
+    parcel 2
+      length  198 to 207 mm
+      width   149 to 160 mm
+      height  99 to 105 mm
+      weight  none: it may not have been alone on the scale, so leave 650 mm around it
+      class   none: it may be too heavy for Small
+    parcel 3
+      length  198 to 207 mm
+      width   149 to 161 mm
+      height  99 to 105 mm
+      weight  3000 to 3010 g
+      class   Medium, price 7.00
+    """
+  expect_run("carrier", scene, 1, output)
+}
+
+test "a parcel that isn't weighed can still get a class with no weight limit" with scenarios {
+  scene = """
+    dead scale
+    gap 1000
+    box 200x150x100 weight=700
+    revived scale at=1700
+    box 200x150x100 weight=700
+    box 1300x200x150 weight=6000
+    box 200x150x100 weight=31000
+    """
+  output = """
+    parcel 1
+      length  198 to 208 mm
+      width   149 to 159 mm
+      height  99 to 105 mm
+      weight  none: the scale read nothing
+      class   none: the bounds run from Small to Freight
+    parcel 2
+      length  198 to 208 mm
+      width   149 to 159 mm
+      height  99 to 105 mm
+      weight  700 to 710 g
+      class   Small, price 4.50
+    parcel 3
+      length  1298 to 1306 mm
+      width   197 to 206 mm
+      height  149 to 155 mm
+      weight  none: it may not fit on the scale
+      class   Freight, price 40.00
+    parcel 4
+      length  198 to 208 mm
+      width   149 to 160 mm
+      height  99 to 105 mm
+      weight  at least 30000 g
+      class   Freight, price 40.00
+    """
+  expect_run("freight", scene, 1, output)
+}
+
+test "refused parcels and suspect shadows are neighbors, and keep their place in the output"
+    with scenarios {
+  scene = """
+    gap 40
+    box 200x150x100
+    box 200x150x100
+    gap 300
+    box 200x150x100 weight=700
+    dead top 192 at=500
+    revived top 192 at=600
+    gap 2000
+    box 200x150x100 weight=700
+    """
+  output = """
+    parcel 1
+      class   none: it may be more than one parcel, so leave 60 mm between them
+    parcel 2
+      length  197 to 207 mm
+      width   149 to 161 mm
+      height  99 to 105 mm
+      weight  none: it may not have been alone on the scale, so leave 650 mm around it
+      class   none: it may be too heavy for Small
+    warning: top beam 192 may have a loose contact
+    parcel 3
+      length  198 to 208 mm
+      width   149 to 160 mm
+      height  99 to 105 mm
+      weight  700 to 710 g
+      class   Small, price 4.50
+    """
+  expect_run("carrier", scene, 1, output)
+}
+
+test "a parcel isn't weighed with belt that passed seven blind beams" with scenarios {
+  scene = """
+    dead top 20-60
+    box 60x40x30 shift=-303 weight=900
+    box 200x150x100 weight=1500
+    box 60x40x30 shift=-303 weight=900
+    """
+  output = """
+    parcel 1
+      length  198 to 208 mm
+      width   149 to 161 mm
+      height  99 to 105 mm
+      weight  none: blind beams may have hidden something on the scale
+      without top beams 20-60
+      class   none: it may be too heavy for Small
+    warning: a parcel could have passed unseen at top beams 20-60
+    """
+  expect_run("carrier", scene, 1, output)
 }

@@ -7,10 +7,25 @@ import ./refusal { Refusal }
 import ./rig { Beam, Frame, ticks_per_mm }
 import ./size { Bounds }
 import ./sizer { Scan }
+import ./weighing { Obstacle, Weight }
 
-fn bounds_text(bounds: Bounds) -> Text {
-  high = bounds.high else return "at least {bounds.low} mm"
-  "{bounds.low} to {high} mm"
+fn bounds_text(bounds: Bounds, unit: Str = "mm") -> Text {
+  high = bounds.high else return "at least {bounds.low} {unit}"
+  "{bounds.low} to {high} {unit}"
+}
+
+table obstacle_text(obstacle: Obstacle) -> Str {
+  :may_not_fit  => "it may not fit on the scale"
+  :not_alone    => "it may not have been alone on the scale, so leave 650 mm around it"
+  :blind_beams  => "blind beams may have hidden something on the scale"
+  :read_nothing => "the scale read nothing"
+}
+
+fn weight_text(weight: Weight) -> Text {
+  match weight {
+    :weighed(bounds) => bounds_text(bounds, "g")
+    :unweighed(obstacle) => "none: {obstacle_text(obstacle)}"
+  }
 }
 
 fn run_text(run: Run) -> Text {
@@ -44,6 +59,7 @@ pub fn parcel(number: Int, scan: Scan, classes: [Class], verdict: Verdict) -> Te
   text.add("  length  {bounds_text(scan.measurement.length)}\n")
   text.add("  width   {bounds_text(scan.measurement.width)}\n")
   text.add("  height  {bounds_text(scan.measurement.height)}\n")
+  if scan.weight is some(weight) { text.add("  weight  {weight_text(weight)}\n") }
   for (frame, blind) in [(Frame.top, scan.blind_top), (Frame.side, scan.blind_side)] {
     if not blind.is_empty() { text.add("  without {beams_text(frame, blind.runs())}\n") }
   }

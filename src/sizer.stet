@@ -1,4 +1,5 @@
-// The scanning loop, which runs both frames and measures each parcel once it has passed them.
+// The scanning loop, which runs both frames and measures each parcel once it has passed them. If
+// parcels are weighed, each then waits until it has passed the scale too.
 import ./beams { Beams, Run }
 import ./curtain { Curtain }
 import ./history { parcel_spacing }
@@ -6,8 +7,10 @@ import ./outline { View, widest_opening }
 import ./pulse { Odometer }
 import ./refusal { Refusal }
 import ./rig { Rig, beam_count, ticks_per_mm }
-import ./size { Measurement }
-import ./track { longest_gap }
+import ./scale { Scale }
+import ./size { Bounds, Measurement, any_weight }
+import ./track { Span, longest_gap }
+import ./weighing { Weight }
 
 // The fewest beams that a frame sweeps in a round, and how often passed parcels are looked for.
 const least_sweep = 8
@@ -21,7 +24,20 @@ const sweeps_per_tick = beam_count / (16 * ticks_per_mm)
 const margin = longest_gap + 1 + widest_opening / 2
 
 // `blind_top` and `blind_side` are the beams that had to be worked around.
-pub data Scan { measurement: Measurement, blind_top: Beams, blind_side: Beams }
+pub data Scan {
+  measurement: Measurement,
+  blind_top: Beams,
+  blind_side: Beams,
+  span: Span,              // all the belt that the parcel could cover
+  weight: Weight? = none,  // none if the scale isn't in use
+}
+
+pub fn Scan.weight_bounds(self) -> Bounds {
+  claim result
+    == if @weight is some(:weighed(bounds)) { bounds } else { Bounds { low: 0, high: none } }
+
+  @weight?.bounds() else any_weight
+}
 
 // What came of one group of shadows. A refused one has no sizes, so none can be printed.
 pub type Finding = measured(Scan) | refused(Refusal)
@@ -32,11 +48,15 @@ type Sizer {
   side: Curtain,
   // How many beams the sweeps are ahead of the belt. It's a tick's worth at most.
   lead: Int = 0,
+  scale: Scale?,
+  // The findings that have yet to be reported, in the belt's order.
+  waiting: Deque<Finding> = Deque(),
 }
   claim @top.is_behind(@odometer) and @side.is_behind(@odometer)
 
-fn Sizer.new() -> Sizer {
-  Sizer { odometer: Odometer(Rig.encoder()), top: Curtain(:top), side: Curtain(:side) }
+fn Sizer.new(weighs: Bool = false) -> Sizer {
+  scale: Scale? = if weighs { Scale() } else { none }
+  Sizer { odometer: Odometer(Rig.encoder()), top: Curtain(:top), side: Curtain(:side), scale }
 }
 
 // The side frame rests until the top one sees something, which leaves it time for a full sweep.
@@ -105,31 +125,45 @@ fn Sizer.settle(edit self) -> Finding? {
     View { history: @side.history, blind: blind_side, span },
   )
   @forget_before(span.last)
-  :measured(Scan { measurement, blind_top, blind_side })
+  :measured(Scan { measurement, blind_top, blind_side, span })
 }
 
 fn Sizer.forget_before(edit self, tick: Int) {
+  if edit @scale is some(scale) { scale.survey(@top, tick) }
   @top.forget_before(tick)
   @side.forget_before(tick)
 }
 
-// Scans until the last parcel has been settled, and passes each finding to `report` in turn.
+// Returns the next finding, unless it's of a parcel that can't be weighed yet.
+fn Sizer.release(edit self) -> Finding? {
+  if @scale is some(scale) and edit @waiting.first() is some(:measured(scan)) {
+    scan.weight = try scale.weigh(scan.span)
+  }
+
+  @waiting.pop_front()
+}
+
+// Scans until the last parcel has been settled, and weighed if `weighs` is set, and passes each
+// finding to `report` in turn.
 //
 // Returns the runs of the top frame's beams that were out at some time, and wide enough for a whole
 // parcel to have passed unseen.
-pub fn run<E>(report: fn(Finding) fails E) -> List<Run> {
+pub fn run<E>(weighs: Bool, report: fn(Finding) fails E) -> List<Run> {
   // Time can't add to a length, since the scanner knows the belt only by its encoder.
   claim never uses Clock except [report]
 
-  var sizer = Sizer(), next_settle = 0
-  while Rig.expects_parcels() or sizer.top.sees_something() {
+  var sizer = Sizer(weighs), next_settle = 0
+  while Rig.expects_parcels() or sizer.top.sees_something() or not sizer.waiting.is_empty() {
     sizer.scan_round()
     now = sizer.odometer.ticks
+    if edit sizer.scale is some(scale) { scale.read(now) }
     if now < next_settle { continue }
 
     next_settle = now + settle_every
-    while sizer.settle() is some(finding) { report(finding) }
+    while sizer.settle() is some(finding) { sizer.waiting.push_back(finding) }
     if not sizer.top.sees_something() { sizer.forget_before(now - margin) }
+    while sizer.release() is some(finding) { report(finding) }
+    if edit sizer.scale is some(scale) { scale.forget_weighed() }
   }
 
   sizer.top.ever_out.runs().filter(out => outline.could_hide_a_part(out))

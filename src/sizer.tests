@@ -10,7 +10,7 @@ fn play_all(parcels: [Parcel], events: [Event] = []) -> Played {
   var scans = List<Scan>(), refusals = List<Refusal>()
   var simulator = Simulator(Scene { parcels, events })
   with Rig = edit simulator {
-    unwatched = run(finding => match finding {
+    unwatched = run(false, finding => match finding {
       :measured(scan) => scans.push(scan)
       :refused(reason) => refusals.push(reason)
     })
