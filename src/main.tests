@@ -469,3 +469,10 @@ test "a parcel isn't weighed with belt that passed seven blind beams" with scena
     """
   expect_run("carrier", scene, 1, output)
 }
+
+test "a parcel whose length has no upper bound isn't weighed" with scenarios {
+  with_tool(() => {
+    ran = run_command("--prices carrier", input: "box 100x30x30 shift=369\n")
+    expect ran.stdout.contains("mm\n  weight  none: it may not fit on the scale\n")
+  })
+}

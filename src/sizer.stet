@@ -137,7 +137,12 @@ fn Sizer.forget_before(edit self, tick: Int) {
 // Returns the next finding, unless it's of a parcel that can't be weighed yet.
 fn Sizer.release(edit self) -> Finding? {
   if @scale is some(scale) and edit @waiting.first() is some(:measured(scan)) {
-    scan.weight = try scale.weigh(scan.span)
+    is_endless = scan.measurement.length.high is none
+    scan.weight = if is_endless {
+      Weight.unweighed(:may_not_fit)
+    } else {
+      try scale.weigh(scan.span)
+    }
   }
 
   @waiting.pop_front()
