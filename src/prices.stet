@@ -88,6 +88,20 @@ pub fn Class.takes(self, size: Dimensions) -> Bool {
     and @takes_volume(size)
 }
 
+spec fn is_no_larger(small: Dimensions, large: Dimensions) -> Bool {
+  small.length <= large.length and small.width <= large.width and small.height <= large.height
+}
+
+// This is why it's enough to try a parcel's two bounds.
+proof fn takes_smaller(class: Class, small: Dimensions, large: Dimensions) {
+  claim if is_no_larger(small, large) and class.takes(large) { class.takes(small) }
+
+  prove if is_no_larger(small, large) { small.length * small.width <= large.length * large.width }
+  prove if is_no_larger(small, large) {
+    small.length * small.width * small.height <= large.length * large.width * large.height
+  }
+}
+
 // `grams` is none for a weight with no upper bound, which is over every limit.
 fn Class.carries(self, size: Dimensions, grams: Grams?) -> Bool {
   claim result
@@ -168,6 +182,12 @@ pub fn classify(classes: [Class], measured: Measurement, weight: Bounds) -> Verd
     row < classes.size
       and (result is :may_be_too_heavy(_))
         == (measured.largest() is some(largest) and classes[row].carries(largest, 0))
+  }
+
+  prove every class: Class, small: Dimensions, large: Dimensions {
+    if is_no_larger(small, large) and class.takes(large) { class.takes(small) }
+  } by {
+    takes_smaller(class, small, large)
   }
 
   smallest = measured.smallest()

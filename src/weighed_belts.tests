@@ -173,11 +173,7 @@ test "with a few beams dead, each parcel gets what the rule gives it with 0 to 4
     scans = scans_in(findings(Scene { parcels, events }))
     expect scans.size == parcels.size
     for index, scan in scans {
-      if scan.measurement.length.high is none {
-        expect scan.weight == :unweighed(:may_not_fit)
-      } else {
-        expect [0.0, 20.0, 40.0].any(doubt => scan.weight == plain_weight(parcels, index, doubt))
-      }
+      expect [0.0, 20.0, 40.0].any(doubt => scan.weight == plain_weight(parcels, index, doubt))
     }
   }
 }
