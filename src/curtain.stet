@@ -227,14 +227,15 @@ pub fn Curtain.is_undecided_before(self, tick: Int) -> Bool {
   @tracks.any(each => each.state is :dark(run) and run.first < tick)
 }
 
+pub spec fn Curtain.is_blind(self, beam: Beam, span: Span) -> Bool {
+  @tracks[beam].cleared_at <= span.last or history.has_lapse(@history.gaps[beam], span)
+}
+
 // The beams that can't account for all of `span`, and so can't show that any of it is empty.
 pub fn Curtain.blind_over(self, span: Span) -> Beams {
   require span.first >= @kept_from
 
-  claim every beam: Beam {
-    result.has(beam)
-      == (@tracks[beam].cleared_at <= span.last or history.has_lapse(@history.gaps[beam], span))
-  }
+  claim every beam: Beam { result.has(beam) == @is_blind(beam, span) }
 
   // Any other beam really did watch each tick. It either has a shadow there or read clear.
   claim every beam: Beam {

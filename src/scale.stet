@@ -2,9 +2,10 @@
 //
 // A dark beam may turn out to be a neighbor, or just dead, long after a parcel has left the
 // platform. So every reading is kept, and they're judged once the belt is known.
+import ./beams { Run }
 import ./curtain { Curtain }
 import ./outline
-import ./rig { Rig, platform_end }
+import ./rig { Beam, Rig, beam_count, platform_end }
 import ./track { Span, longest_gap }
 import ./weighing { Belt, Reading, Weight }
 
@@ -28,24 +29,81 @@ pub fn Scale.read(edit self, tick: Int) {
   if @readings.last()?.tick != tick { @readings.push(Reading { tick, grams: Rig.load() }) }
 }
 
+spec fn is_blind_up_to(top: Curtain, last: Beam, span: Span) -> Bool {
+  last >= 6 and every beam: Beam {
+    if last - 6 <= beam <= last { top.is_blind(beam, span) }
+  }
+}
+
+spec fn has_seven_blind(top: Curtain, span: Span) -> Bool {
+  any last: Beam { is_blind_up_to(top, last, span) }
+}
+
+spec fn is_unseen(top: Curtain, tick: Int) -> Bool {
+  has_seven_blind(top, Span { first: tick, last: tick })
+}
+
+spec fn covers(spans: [Span], first: Int, last: Int) -> Bool {
+  any span in spans { span.first <= first and last <= span.last }
+}
+
 fn could_hide_a_part(top: Curtain, span: Span) -> Bool {
-  top.blind_over(span).runs().any(run => outline.could_hide_a_part(run))
+  claim result == has_seven_blind(top, span)
+
+  blind = top.blind_over(span)
+  var first = 0
+  for last in 0..beam_count {
+    invariant 0 <= first <= last and last - first < 7 and (first == 0 or not blind.has(first - 1))
+    invariant every beam: Beam {
+      if first <= beam < last { blind.has(beam) }
+    }
+
+    invariant every done: Beam {
+      if done < last { not is_blind_up_to(top, done, span) }
+    }
+
+    if not blind.has(last) {
+      first = last + 1
+    } else if outline.could_hide_a_part(Run { first, last }) {
+      prove is_blind_up_to(top, last, span)
+      return true
+    }
+  }
+
+  false
 }
 
 // The stretches of `span` that passed seven or more blind beams in a row.
 fn blind_stretches(top: Curtain, span: Span) -> List<Span> {
+  claim every tick: Int {
+    covers(result, tick, tick) == (span.first <= tick <= span.last and is_unseen(top, tick))
+  }
+
   var stretches = List<Span>()
   if not could_hide_a_part(top, span) { return stretches }
 
   for tick in span.first..span.last + 1 {
+    invariant every done: Int {
+      covers(stretches, done, done) == (span.first <= done < tick and is_unseen(top, done))
+    }
+
+    invariant every stretch in stretches { stretch.first <= stretch.last }
+
     place = Span { first: tick, last: tick }
     if not could_hide_a_part(top, place) { continue }
 
+    spec earlier = stretches
     if edit stretches.last() is some(stretch) and stretch.last + 1 == tick {
       stretch.last = tick
     } else {
       stretches.push(place)
     }
+
+    prove every at, stretch in earlier {
+      stretches[at].first == stretch.first and stretch.last <= stretches[at].last
+    }
+
+    prove stretches[stretches.size - 1].first <= tick == stretches[stretches.size - 1].last
   }
 
   stretches
@@ -53,6 +111,18 @@ fn blind_stretches(top: Curtain, span: Span) -> List<Span> {
 
 // Notes what lies on the belt before `end`, which the top frame is about to forget.
 pub fn Scale.survey(edit self, top: Curtain, end: Int) {
+  // Every group of shadows that's forgotten is noted, with all the belt that it could cover.
+  claim every group in top.history.groups {
+    if group.last < end { @things.has(outline.possible_span(top.history, group)) }
+  }
+
+  // So is all belt that passed seven blind beams in a row, with the 7 mm that a corner could add.
+  claim every tick in old @surveyed..@surveyed {
+    if is_unseen(top, tick) { covers(@unwatched, tick - 14, tick + 15) }
+  }
+
+  claim (old @things).is_prefix_of(@things) and (old @unwatched).is_prefix_of(@unwatched)
+
   for group in top.history.groups {
     if group.last < end { @things.push(outline.possible_span(top.history, group)) }
   }
