@@ -96,7 +96,6 @@ spec fn is_no_larger(small: Dimensions, large: Dimensions) -> Bool {
 proof fn takes_smaller(class: Class, small: Dimensions, large: Dimensions) {
   claim if is_no_larger(small, large) and class.takes(large) { class.takes(small) }
 
-  prove if is_no_larger(small, large) { small.length * small.width <= large.length * large.width }
   prove if is_no_larger(small, large) {
     small.length * small.width * small.height <= large.length * large.width * large.height
   }

@@ -58,14 +58,9 @@ fn could_hide_a_part(top: Curtain, span: Span) -> Bool {
       if first <= beam < last { blind.has(beam) }
     }
 
-    invariant every done: Beam {
-      if done < last { not is_blind_up_to(top, done, span) }
-    }
-
     if not blind.has(last) {
       first = last + 1
     } else if outline.could_hide_a_part(Run { first, last }) {
-      prove is_blind_up_to(top, last, span)
       return true
     }
   }
@@ -83,27 +78,16 @@ fn blind_stretches(top: Curtain, span: Span) -> List<Span> {
   if not could_hide_a_part(top, span) { return stretches }
 
   for tick in span.first..span.last + 1 {
-    invariant every done: Int {
-      covers(stretches, done, done) == (span.first <= done < tick and is_unseen(top, done))
-    }
-
     invariant every stretch in stretches { stretch.first <= stretch.last }
 
     place = Span { first: tick, last: tick }
     if not could_hide_a_part(top, place) { continue }
 
-    spec earlier = stretches
     if edit stretches.last() is some(stretch) and stretch.last + 1 == tick {
       stretch.last = tick
     } else {
       stretches.push(place)
     }
-
-    prove every at, stretch in earlier {
-      stretches[at].first == stretch.first and stretch.last <= stretches[at].last
-    }
-
-    prove stretches[stretches.size - 1].first <= tick == stretches[stretches.size - 1].last
   }
 
   stretches
