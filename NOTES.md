@@ -1,7 +1,7 @@
 # Notes
 
 ## Open questions about the spec
-None.
+- **Is a run of beams that dies and comes back within README.md's limits?** It's taken not to be, as for sizes: it's neighboring beams that come loose together, and its shadow looks like a parcel's. If that shadow joins two parcels, they're measured and weighed as one. Beams that stay dead, or are dead from power-on, do no such harm.
 
 ## Rules that must always hold
 1. My parcel's true size is between the bounds that are printed.
@@ -33,11 +33,11 @@ None.
 - Empty belt of any length counts, if every working beam was clear at the same place. So a parcel whose middle passes along a wide run of blind beams is refused as more than one.
 - A neck under 30 mm doesn't make one piece, so parts that meet only at their corners may be refused as more than one parcel.
 - Up to six beams in a row that are briefly dazzled or dim don't count as working there. If every beam is blind for a parcel, belt is empty only where no seven in a row failed to read clear.
-- The run ends with a warning if seven or more top beams in a row were each blind at some time.
+- The run ends with a warning if seven or more top beams in a row were each blind at some time. That includes the belt that runs on to weigh the last parcel.
 - A `weight` column has parcels weighed even if all its cells are blank.
 - Whether a parcel fits on the scale goes by the belt that it takes up, so a long one may fit if it's turned.
 - A reason for no weight applies if it leaves no reading that the reasons before it had left. So a parcel that was alone for a moment, on a dead scale, gets `the scale read nothing`.
-- The doubt about where a shadow or blind belt ends is 8 mm, plus the belt that went unread there, which is 20 mm at most.
+- The doubt about where a shadow or blind belt ends is about 8 mm, plus the belt that went unread there, which is 20 mm at most.
 - Belt is unknown to the scale only where seven beams in a row were blind at the same place. The first 20 mm after power-on don't count, since no part fits in them.
 - The scale is read once in each round of the scan, which can be 17 mm of belt at 2,000 mm/s. If it works for less than that, it may read nothing.
 - A scene isn't checked for sense. A parcel that's beside the belt goes unseen but still loads the scale, and a part that's 60 mm or more behind the rest is measured as a parcel of its own.
