@@ -1,11 +1,11 @@
 # Notes
 
 ## Open questions about the spec
-- **Is a run of beams that dies and comes back within README.md's limits?** It's taken not to be, as for sizes: it's neighboring beams that come loose together, and its shadow looks like a parcel's. If that shadow joins two parcels, they're measured and weighed as one. Beams that stay dead, or are dead from power-on, do no such harm.
+- **What's printed if both bounds fall in one class, but a cheaper row takes a size between them?** Minimums make that possible. A parcel of 137 to 147 by 109 to 121 by 27 to 33 mm is too short for a Letter at its lower bounds and too thick at its upper ones, yet it may be a Letter. Rule 2 then gives it no class. No reason is specified, so it's taken to be `the bounds run from Small to Letter`, which names the lower bounds' class and then the cheapest row that takes anything within the bounds.
 
 ## Rules that must always hold
 1. My parcel's true size is between the bounds that are printed.
-2. I'm given a class only when both bounds fall inside it, of weight as well as size, so it's the right one for every size and weight within them.
+2. I'm given a class only when both bounds fall inside it, of weight as well as size, and it's the right one for every size and weight within them.
 3. A dead beam is never taken as proof of a parcel.
 4. A dead beam is never taken as proof of empty space. It widens the bounds.
 5. Stopping the belt adds nothing to my parcel's length.
@@ -15,10 +15,14 @@
 9. A parcel within README.md's limits doesn't lose its class to rules 7 and 8, unless a beam comes loose.
 10. Within README.md's limits, my parcel's true weight is between the bounds that are printed. No neighbor, stop, dead beam or dead scale makes them wrong.
 11. Weighing changes no size, and a table with no `weight` column has nothing weighed.
+12. I'm never sold a class that my parcel is too small for.
+13. Minimums change no size or weight, and a table with no minimums is priced by its limits alone.
 
 ## Other rules
-- Of two classes at one price, the one in the earlier row is given. Each row is a class of its own, even if it shares a name and a price, so bounds that run from one to the other get neither.
+- Of two classes at one price, the one in the earlier row is given. Each row is a class of its own, even if it shares a name and a price, so bounds that hold sizes of both get neither.
 - A price table is refused if it has no classes, a heading twice, cells under a blank heading, or a row whose limits don't go down from longest to shortest.
+- A minimum is checked only against its row's limit for the same side. So `min_middle` may be above `min_longest`, and a row that no parcel could fit is accepted.
+- `too small for X` is about X alone. Another row may take the parcel's upper bounds.
 - A parcel with a missing upper bound on a side gets no class, even from a row that has no limits.
 - If the length has no upper bound, neither has the height, since the highest part may have been missed.
 - If rectangles that lie different ways are nearly equal in area, as around a triangle, the bounds cover them all.
@@ -26,6 +30,7 @@
 - If parcels are weighed, each is printed once its front has left the scale and all that has passed the top frame by then is measured or known to be dead. Whatever comes behind it waits its turn.
 - A beam is blind for a parcel if more than 20 mm of it passed with no usable reading. It's used again once it reads clear.
 - A beam that's dark at power-on, or for more than 3 m of belt, is dead and not suspect, even if it comes back. So is a side beam that's still dark when the parcel is measured. The parcel is measured without it.
+- A run of neighboring beams that dies and comes back is outside README.md's limits, for weights as for sizes.
 - A frame's first and last beams are never suspect, since they have one neighbor.
 - Of several suspect beams, the lowest numbered is named, top before side. A beam is suspect only for the shadow that made it so.
 - A shadow's 10 mm are added up over all of it, and leave out belt on which its own beam or a neighbor gave no usable reading.
