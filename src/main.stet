@@ -15,7 +15,7 @@ import ./sizer
 // Sizes the parcels on a simulated belt, and gives each a class from a price table.
 data Options {
   // a CSV file with the columns class,price,longest,middle,shortest,total, and any of
-  // weight,divisor,girth
+  // weight,divisor,girth,min_longest,min_middle
   prices: cli.File,
   // what's on the belt, with lines like "box 300x200x150 turn=25" (default: standard input)
   scene: cli.File?,

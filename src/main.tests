@@ -18,6 +18,14 @@ const freight = "weight,{heading}2000,Small,4.50,600,,,\n,Freight,40.00,,,,\n"
 const stray_divisor = "class,price,longest,middle,shortest,total,weight,divisor\n"
   + "Small,4.50,600,,,,2000,5000\nLarge,15.00,,,,,,5000\n"
 
+const minimums = "class,price,longest,middle,shortest,total,min_longest,min_middle\n"
+  + "Letter,2.10,340,250,30,,140,90\nSmall,4.50,600,,,,100,70\nLarge,9.00,1200,,,,150,110\n"
+
+const carrier_minimums =
+  "class,price,longest,middle,shortest,total,weight,divisor,girth,min_longest,min_middle\n"
+    + "Letter,2.10,340,250,30,,500,,,140,90\nSmall,4.50,600,,,,2000,,,100,70\n"
+    + "Medium,7.00,1200,,,,10000,5000,,150,110\nLarge,15.00,,,,,25000,6000,2400,150,110\n"
+
 fn with_tool(scene: fn()) {
   table_text = "{heading}Small,4.20,,,,300\nLarge,9,,,,500\n"
   scenarios.run(
@@ -31,6 +39,10 @@ fn with_tool(scene: fn()) {
       ("carrier", carrier),
       ("freight", freight),
       ("stray", stray_divisor),
+      ("minimums", minimums),
+      ("carrier_minimums", carrier_minimums),
+      ("middle_197", "min_middle,{heading}197,Box,5.00,,,,\n"),
+      ("longest_299", "min_longest,{heading}299,Box,5.00,,,,\n"),
       ("empty", heading),
       ("belt", "box 100x80x50 turn=30\n"),
     ],
@@ -475,4 +487,167 @@ test "a parcel whose length has no upper bound isn't weighed" with scenarios {
     ran = run_command("--prices carrier", input: "box 100x30x30 shift=369\n")
     expect ran.stdout.contains("mm\n  weight  none: it may not fit on the scale\n")
   })
+}
+
+test "a parcel that's too small for a cheap class gets a dearer one" with scenarios {
+  scene = """
+    box 280x210x12 turn=-8
+    box 120x80x12 turn=20
+    box 330x210x120 turn=27
+    box 90x40x200
+    """
+  output = """
+    parcel 1
+      length  279 to 288 mm
+      width   209 to 218 mm
+      height  11 to 17 mm
+      class   Letter, price 2.10
+    parcel 2
+      length  119 to 128 mm
+      width   79 to 89 mm
+      height  11 to 17 mm
+      class   Small, price 4.50
+    parcel 3
+      length  329 to 338 mm
+      width   209 to 219 mm
+      height  119 to 125 mm
+      class   Small, price 4.50
+    parcel 4
+      length  88 to 96 mm
+      width   37 to 47 mm
+      height  199 to 205 mm
+      class   Small, price 4.50
+    """
+  expect_run("minimums", scene, 0, output)
+}
+
+test "a parcel that's too small for every class is told the cheapest that has room" with scenarios {
+  scene = """
+    box 60x40x12
+    box 60x50x45 turn=15
+    box 400x40x40
+    box 800x80x60
+    """
+  output = """
+    parcel 1
+      length  58 to 67 mm
+      width   37 to 47 mm
+      height  11 to 17 mm
+      class   none: too small for Letter
+    parcel 2
+      length  59 to 68 mm
+      width   49 to 59 mm
+      height  45 to 51 mm
+      class   none: too small for Small
+    parcel 3
+      length  398 to 405 mm
+      width   37 to 46 mm
+      height  39 to 45 mm
+      class   none: too small for Small
+    parcel 4
+      length  799 to 805 mm
+      width   77 to 86 mm
+      height  59 to 65 mm
+      class   none: too small for Large
+    """
+  expect_run("minimums", scene, 1, output)
+}
+
+test "bounds on both sides of a minimum give no class" with scenarios {
+  scene = """
+    box 99x80x60
+    box 139x110x12
+    box 1400x50x50
+    """
+  output = """
+    parcel 1
+      length  97 to 108 mm
+      width   77 to 90 mm
+      height  59 to 65 mm
+      class   none: it may be too small for Small
+    parcel 2
+      length  137 to 147 mm
+      width   109 to 121 mm
+      height  11 to 17 mm
+      class   none: the bounds run from Small to Letter
+    parcel 3
+      length  1397 to 1404 mm
+      width   49 to 60 mm
+      height  49 to 55 mm
+      class   none: too large for every class
+    """
+  expect_run("minimums", scene, 1, output)
+}
+
+test "a lower bound that's just at a minimum meets it" with scenarios {
+  scene = "box 300x200x150"
+  output = """
+    parcel 1
+      length  298 to 309 mm
+      width   197 to 210 mm
+      height  149 to 155 mm
+      class   Box, price 5.00
+    """
+  expect_run("middle_197", scene, 0, output)
+}
+
+test "a lower bound that's 1 mm under a minimum doesn't meet it" with scenarios {
+  scene = "box 300x200x150"
+  output = """
+    parcel 1
+      length  298 to 309 mm
+      width   197 to 210 mm
+      height  149 to 155 mm
+      class   none: it may be too small for Box
+    """
+  expect_run("longest_299", scene, 1, output)
+}
+
+test "a parcel is called too small for a class that would bear its weight" with scenarios {
+  scene = """
+    gap 700
+    box 200x120x12 weight=80
+    box 60x50x45 weight=300
+    box 120x80x60 weight=3000
+    box 120x80x60 weight=28000
+    """
+  output = """
+    parcel 1
+      length  198 to 208 mm
+      width   117 to 129 mm
+      height  11 to 17 mm
+      weight  80 to 90 g
+      class   Letter, price 2.10
+    parcel 2
+      length  58 to 68 mm
+      width   49 to 60 mm
+      height  45 to 51 mm
+      weight  300 to 310 g
+      class   none: too small for Small
+    parcel 3
+      length  118 to 129 mm
+      width   77 to 91 mm
+      height  59 to 65 mm
+      weight  3000 to 3010 g
+      class   none: too small for Medium
+    parcel 4
+      length  118 to 128 mm
+      width   77 to 91 mm
+      height  59 to 65 mm
+      weight  28000 to 28010 g
+      class   none: too heavy for every class
+    """
+  expect_run("carrier_minimums", scene, 1, output)
+}
+
+test "a parcel with no upper bounds is never surely too small" with scenarios {
+  scene = "box 60x40x12 shift=-364"
+  output = """
+    parcel 1
+      length  at least 58 mm
+      width   at least 37 mm
+      height  at least 11 mm
+      class   none: it may be too small for Letter
+    """
+  expect_run("minimums", scene, 1, output)
 }

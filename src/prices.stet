@@ -19,11 +19,13 @@ pub data Class {
   // The volume, divided by this, is held to the weight limit too.
   divisor: Divisor? = none,
   girth: Millimeters? = none,
+  min_longest: Millimeters? = none,
+  min_middle: Millimeters? = none,
 }
 
 Class is csv.Csv { name as "class" }
 
-const optional_columns: [Str] = ["weight", "divisor", "girth"]
+const optional_columns: [Str] = ["weight", "divisor", "girth", "min_longest", "min_middle"]
 
 // Parcels are weighed if the table has a weight column, whatever is in it.
 pub data Tariff { classes: List<Class>, is_by_weight: Bool }
@@ -47,9 +49,9 @@ fn Class.takes_volume(self, size: Dimensions) -> Bool {
   size.volume() <= i128(most) * i128(divisor)
 }
 
-// Whether it takes this size at 0 g. A parcel can be turned any way up, so its sides are compared
-// by rank.
-pub fn Class.takes(self, size: Dimensions) -> Bool {
+// Whether this size is within its limits at 0 g. A parcel can be turned any way up, so its sides
+// are compared by rank.
+fn Class.has_room_for(self, size: Dimensions) -> Bool {
   // Limits are inclusive, and a blank one doesn't apply. This shares no helper with the code.
   claim every a: Millimeters, b: Millimeters, c: Millimeters {
     if are_sides_of(size, a, b, c) and a >= b >= c {
@@ -93,24 +95,46 @@ spec fn is_no_larger(small: Dimensions, large: Dimensions) -> Bool {
 }
 
 // This is why it's enough to try a parcel's two bounds.
-proof fn takes_smaller(class: Class, small: Dimensions, large: Dimensions) {
-  claim if is_no_larger(small, large) and class.takes(large) { class.takes(small) }
+proof fn has_room_for_smaller(class: Class, small: Dimensions, large: Dimensions) {
+  claim if is_no_larger(small, large) and class.has_room_for(large) { class.has_room_for(small) }
 
   prove if is_no_larger(small, large) {
     small.length * small.width * small.height <= large.length * large.width * large.height
   }
 }
 
+fn Class.meets_minimums(self, size: Dimensions) -> Bool {
+  size.longest() >= (@min_longest else 0) and size.middle() >= (@min_middle else 0)
+}
+
+// Whether it takes this size at 0 g.
+pub fn Class.takes(self, size: Dimensions) -> Bool { @meets_minimums(size) and @has_room_for(size) }
+
 // `grams` is none for a weight with no upper bound, which is over every limit.
+fn Class.bears(self, grams: Grams?) -> Bool {
+  if grams is some(weight) { is_within(weight, @weight) } else { @weight is none }
+}
+
 fn Class.carries(self, size: Dimensions, grams: Grams?) -> Bool {
   claim result
     == (@takes(size) and if @weight is some(most) { grams is some(weight) and weight <= most })
 
-  is_light = if grams is some(weight) { is_within(weight, @weight) } else { @weight is none }
-  is_light and @takes(size)
+  @bears(grams) and @takes(size)
 }
 
-// Returns the row of the cheapest class that carries this parcel, and of several, the first.
+// Returns the row of the cheapest class that suits, and of several, the first.
+fn cheapest_where(classes: [Class], suits: fn(Class) -> Bool) -> Size? {
+  var found: Size? = none
+  for row, class in classes {
+    if suits(class) and (found is not some(best) or class.price < classes[best].price) {
+      found = row
+    }
+  }
+
+  found
+}
+
+// Returns the row of the class that this parcel belongs to.
 fn cheapest(classes: [Class], size: Dimensions, grams: Grams?) -> Size? {
   claim if result is none {
     every class in classes { not class.carries(size, grams) }
@@ -122,15 +146,7 @@ fn cheapest(classes: [Class], size: Dimensions, grams: Grams?) -> Size? {
     }
   }
 
-  var found: Size? = none
-  for row, class in classes {
-    if class.carries(size, grams)
-        and (found is not some(best) or class.price < classes[best].price) {
-      found = row
-    }
-  }
-
-  found
+  cheapest_where(classes, class => class.carries(size, grams))
 }
 
 // Each number is a row of the table.
@@ -139,11 +155,27 @@ pub type Verdict =
   | between(smallest: Size, largest: Size)
   | at_least(Size)  // The upper bounds on size are missing, or this class doesn't take them.
   | may_be_too_heavy(Size)
+  | too_small(Size)
+  | may_be_too_small(Size)
   | too_large
   | too_heavy
 
 spec fn is_allowed(measured: Measurement, weight: Bounds, size: Dimensions, grams: Int) -> Bool {
   measured.allows(size) and weight.low <= grams <= (weight.high else grams)
+}
+
+// The reason to give if no class carries the lower bounds.
+fn why_none_carries(classes: [Class], measured: Measurement, grams: Grams) -> Verdict {
+  smallest = measured.smallest()
+  row = cheapest_where(classes, class => class.bears(grams) and class.has_room_for(smallest)) else {
+    return if classes.any(class => class.has_room_for(smallest)) { :too_heavy } else { :too_large }
+  }
+
+  if measured.largest() is some(largest) and not classes[row].meets_minimums(largest) {
+    :too_small(row)
+  } else {
+    :may_be_too_small(row)
+  }
 }
 
 pub fn classify(classes: [Class], measured: Measurement, weight: Bounds) -> Verdict {
@@ -184,15 +216,13 @@ pub fn classify(classes: [Class], measured: Measurement, weight: Bounds) -> Verd
   }
 
   prove every class: Class, small: Dimensions, large: Dimensions {
-    if is_no_larger(small, large) and class.takes(large) { class.takes(small) }
+    if is_no_larger(small, large) and class.has_room_for(large) { class.has_room_for(small) }
   } by {
-    takes_smaller(class, small, large)
+    has_room_for_smaller(class, small, large)
   }
 
-  smallest = measured.smallest()
-  low = cheapest(classes, smallest, weight.low) else {
-    return if classes.any(class => class.takes(smallest)) { :too_heavy } else { :too_large }
-  }
+  low = cheapest(classes, measured.smallest(), weight.low)
+    else return why_none_carries(classes, measured, weight.low)
 
   largest = measured.largest() else return :at_least(low)
   high = cheapest(classes, largest, weight.high) else {

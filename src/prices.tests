@@ -113,6 +113,41 @@ test "the largest limits don't overflow" {
   expect classes[0].takes(Dimensions { length: 10_000_000_000, width: 768, height: 768 })
 }
 
+fn with_minimums(rows: Str) -> List<Class> {
+  parse("class,price,longest,middle,shortest,total,weight,min_longest,min_middle\n{rows}").classes
+}
+
+test "each minimum holds for its own side, from its number up, whichever way it stands" {
+  class = with_minimums("A,1,,,,,,140,90\n")[0]
+  for (length, width, height) in [(140, 90, 1), (90, 1, 140), (140, 1, 90)] {
+    expect class.takes(Dimensions { length, width, height })
+  }
+
+  for (length, width, height) in [(139, 139, 139), (900, 89, 89), (89, 89, 900)] {
+    expect not class.takes(Dimensions { length, width, height })
+  }
+}
+
+test "a parcel is too small only if all its upper bounds are there, and under a minimum" {
+  classes = with_minimums("Dear,9,,,,,,150,110\nA,2,,,,,,140,90\nSame price,2,,,,,,140,90\n")
+  short = between([130, 80, 10], [139, 95, 15])
+  expect classify(classes, short, any_weight) == :too_small(1)
+  expect classify(classes, between([130, 80, 10], [145, 89, 15]), any_weight) == :too_small(1)
+  expect classify(classes, between([130, 80, 10], [140, 90, 15]), any_weight)
+    == :may_be_too_small(1)
+
+  open = Measurement { ..short, height: Bounds { low: 10, high: none } }
+  expect classify(classes, open, any_weight) == :may_be_too_small(1)
+}
+
+test "minimums play no part in the choice between too large and too heavy" {
+  classes = with_minimums("A,2,600,,,,2000,140,90\n")
+  ring_box = between([58, 37, 11], [67, 47, 17])
+  expect classify(classes, ring_box, weighing(2000, 2010)) == :too_small(0)
+  expect classify(classes, ring_box, weighing(2010, 2020)) == :too_heavy
+  expect classify(classes, between([601, 37, 11], [610, 47, 17]), weighing(10, 20)) == :too_large
+}
+
 test "a divisor under 1, or with no weight in its row, is refused by name" {
   text = each(
     "weight,divisor,{heading}2000,0,A,1,,,,\n",
@@ -153,6 +188,9 @@ test "a table with a mistake is refused" {
     "weight,{heading}-1,A,1,,,,\n",
     "weight,divisor,{heading}2000,0.5,A,1,,,,\n",
     "girth,girth,{heading}900,800,A,1,,,,\n",
+    "min_longest,{heading}-1,A,1,,,,\n",
+    "min_middle,{heading}9.5,A,1,,,,\n",
+    "min_shortest,{heading}5,A,1,,,,\n",
   )
   expect parse(text) fails InvalidTable { .. }
 }
