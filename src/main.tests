@@ -43,6 +43,7 @@ fn with_tool(scene: fn()) {
       ("carrier_minimums", carrier_minimums),
       ("middle_197", "min_middle,{heading}197,Box,5.00,,,,\n"),
       ("longest_299", "min_longest,{heading}299,Box,5.00,,,,\n"),
+      ("middle_251", "{heading.trim()},min_middle\nLetter,2.10,340,250,30,,251\n"),
       ("empty", heading),
       ("belt", "box 100x80x50 turn=30\n"),
     ],
@@ -650,4 +651,11 @@ test "a parcel with no upper bounds is never surely too small" with scenarios {
       class   none: it may be too small for Letter
     """
   expect_run("minimums", scene, 1, output)
+}
+
+test "a minimum above its limit is bad input" with scenarios {
+  with_tool(() => {
+    expect run_command("--prices middle_251", input: "box 280x210x12\n")
+      == refused("middle_251: class Letter: min_middle can't be above middle")
+  })
 }

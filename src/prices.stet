@@ -239,6 +239,12 @@ fn Class.has_ranked_limits(self) -> Bool {
   [@shortest, @middle, @longest].filter_map(limit => limit).is_sorted()
 }
 
+fn Class.side_with_minimum_above_limit(self) -> Text? {
+  if not is_within(@min_longest else 0, @longest) { return "longest" }
+  if not is_within(@min_middle else 0, @middle) { return "middle" }
+  none
+}
+
 // Describes each column that no field would read, unless it's all blank, as spreadsheets leave
 // them.
 fn extra_columns(rows: [List<Text>]) -> List<Text> {
@@ -284,6 +290,12 @@ pub fn parse(text: Str) -> Tariff {
   if classes.first_where(class => class.divisor is not none and class.weight is none)
       is some(class) {
     fail InvalidTable { message: "class {class.name}: a divisor needs a weight in its row" }
+  }
+
+  for class in classes {
+    if class.side_with_minimum_above_limit() is some(side) {
+      fail InvalidTable { message: "class {class.name}: min_{side} can't be above {side}" }
+    }
   }
 
   Tariff { classes, is_by_weight: rows[0].any(heading => heading.trim() == "weight") }

@@ -148,6 +148,17 @@ test "minimums play no part in the choice between too large and too heavy" {
   expect classify(classes, between([601, 37, 11], [610, 47, 17]), weighing(10, 20)) == :too_large
 }
 
+test "a minimum is refused by name only if it's above its own side's limit" {
+  expect with_minimums("A,1,340,250,,,,340,250\nB,1,,90,,,,900,\nC,1,,,,,,50,900\n").size == 3
+  expect with_minimums("A,1,,,,,,,\nB,1,340,250,,,,341,250\n") fails InvalidTable {
+    message: "class B: min_longest can't be above longest",
+  }
+
+  expect with_minimums("A,1,340,250,,,,340,251\n") fails InvalidTable {
+    message: "class A: min_middle can't be above middle",
+  }
+}
+
 test "a divisor under 1, or with no weight in its row, is refused by name" {
   text = each(
     "weight,divisor,{heading}2000,0,A,1,,,,\n",
