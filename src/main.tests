@@ -659,3 +659,26 @@ test "a minimum above its limit is bad input" with scenarios {
       == refused("middle_251: class Letter: min_middle can't be above middle")
   })
 }
+
+test "a Letter isn't sold a dearer class that both its bounds fall in" with scenarios {
+  output = """
+    parcel 1
+      length  138 to 149 mm
+      width   109 to 123 mm
+      height  29 to 35 mm
+      class   none: the bounds run from Small to Letter
+    """
+  expect_run("minimums", "box 140x110x29", 1, output)
+}
+
+test "minimums change no size or weight" with scenarios {
+  scene = "gap 700\nbox 60x40x12 weight=30\nbox 139x110x29 turn=20\ndead top 200\ndrum 90x300\n"
+  with_tool(() => {
+    [plain, with_minimums] = ["carrier", "carrier_minimums"].map(prices => {
+      ran = run_command("--prices {prices}", input: scene)
+      ran.stdout.lines().filter(line => not line.starts_with("  class")).join("\n")
+    }) else panic("there are two tables")
+
+    expect plain == with_minimums and plain.count(" g") == 3
+  })
+}

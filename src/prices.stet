@@ -94,7 +94,7 @@ spec fn is_no_larger(small: Dimensions, large: Dimensions) -> Bool {
   small.length <= large.length and small.width <= large.width and small.height <= large.height
 }
 
-// This is why it's enough to try a parcel's two bounds.
+// This is why a row's limits need only be tried on the bounds, and on the sizes in `might_take`.
 proof fn has_room_for_smaller(class: Class, small: Dimensions, large: Dimensions) {
   claim if is_no_larger(small, large) and class.has_room_for(large) { class.has_room_for(small) }
 
@@ -122,11 +122,41 @@ fn Class.carries(self, size: Dimensions, grams: Grams?) -> Bool {
   @bears(grams) and @takes(size)
 }
 
+// Whether it takes any size within the bounds. If it does, it takes one whose sides are raised from
+// their lower bounds just as far as the minimums need, so it's enough to try each way to rank them.
+fn Class.might_take(self, measured: Measurement) -> Bool {
+  middle = @min_middle else 0
+  longest = max(@min_longest else 0, middle)
+  @takes_raised(measured, longest, middle, 0)
+    or @takes_raised(measured, longest, 0, middle)
+    or @takes_raised(measured, middle, longest, 0)
+    or @takes_raised(measured, middle, 0, longest)
+    or @takes_raised(measured, 0, longest, middle)
+    or @takes_raised(measured, 0, middle, longest)
+}
+
+// Whether the bounds hold a size with at least these sides, and it takes the smallest such.
+fn Class.takes_raised(
+  self,
+  measured: Measurement,
+  length: Millimeters,
+  width: Millimeters,
+  height: Millimeters,
+) -> Bool {
+  size = Dimensions {
+    length: max(length, measured.length.low),
+    width: max(width, measured.width.low),
+    height: max(height, measured.height.low),
+  }
+
+  measured.allows(size) and @takes(size)
+}
+
 // Returns the row of the cheapest class that suits, and of several, the first.
 fn cheapest_where(classes: [Class], suits: fn(Class) -> Bool) -> Size? {
   var found: Size? = none
   for row, class in classes {
-    if suits(class) and (found is not some(best) or class.price < classes[best].price) {
+    if (found is not some(best) or class.price < classes[best].price) and suits(class) {
       found = row
     }
   }
@@ -152,7 +182,7 @@ fn cheapest(classes: [Class], size: Dimensions, grams: Grams?) -> Size? {
 // Each number is a row of the table.
 pub type Verdict =
   | class(Size)
-  | between(smallest: Size, largest: Size)
+  | between(smallest: Size, other: Size)  // The lower bounds' class, and another within the bounds.
   | at_least(Size)  // The upper bounds on size are missing, or this class doesn't take them.
   | may_be_too_heavy(Size)
   | too_small(Size)
@@ -229,7 +259,12 @@ pub fn classify(classes: [Class], measured: Measurement, weight: Bounds) -> Verd
     return if classes[low].takes(largest) { :may_be_too_heavy(low) } else { :at_least(low) }
   }
 
-  if low == high { :class(low) } else { :between(low, high) }
+  if low != high { return :between(low, high) }
+
+  // The lower bounds may be too small for a cheaper class, and the upper ones too large or too
+  // heavy for it, though it carries something between them.
+  best = cheapest_where(classes, class => class.bears(weight.low) and class.might_take(measured))
+  if best is some(other) and other != low { :between(low, other) } else { :class(low) }
 }
 
 pub data InvalidTable { message: Text }

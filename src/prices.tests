@@ -148,6 +148,30 @@ test "minimums play no part in the choice between too large and too heavy" {
   expect classify(classes, between([601, 37, 11], [610, 47, 17]), weighing(10, 20)) == :too_large
 }
 
+test "a class is withheld only if a cheaper one takes something between the bounds" {
+  classes = with_minimums("Small,4,600,,,,,,\nLetter,2,340,250,30,280,500,140,90\n")
+  light = weighing(10, 20)
+  expect classify(classes, between([137, 109, 27], [147, 121, 33]), light) == :between(0, 1)
+  expect classify(classes, between([109, 27, 137], [121, 33, 147]), light) == :between(0, 1)
+
+  // Once it's long enough for a Letter, its total is 280, and then 281.
+  expect classify(classes, between([137, 113, 27], [147, 121, 33]), light) == :between(0, 1)
+  expect classify(classes, between([137, 114, 27], [147, 121, 33]), light) == :class(0)
+
+  flat = between([137, 109, 11], [147, 115, 17])
+  expect classify(classes, flat, weighing(500, 510)) == :between(0, 1)
+  expect classify(classes, flat, any_weight) == :between(0, 1)
+  expect classify(classes, flat, weighing(510, 520)) == :class(0)
+}
+
+test "the largest minimums don't overflow" {
+  most = 1 << 56
+  classes = parse(
+    "weight,divisor,min_longest,min_middle,{heading}{most},{most},{most},{most},A,1,,,,\n,,,,B,2,,,,\n"
+  ).classes
+  expect classify(classes, between([700, 700, 700], [768, 768, 768]), weighing(10, 20)) == :class(1)
+}
+
 test "a minimum is refused by name only if it's above its own side's limit" {
   expect with_minimums("A,1,340,250,,,,340,250\nB,1,,90,,,,900,\nC,1,,,,,,50,900\n").size == 3
   expect with_minimums("A,1,,,,,,,\nB,1,340,250,,,,341,250\n") fails InvalidTable {
@@ -238,4 +262,120 @@ test "a table is read, in any order, exactly when nothing in it would be passed 
   }
 
   expect is_blank and tariff == parse(table_of(six))
+}
+
+// A plain model of the rules for a class, which tries every size and weight within the bounds. It
+// shares no helper with the code.
+fn plainly_takes(class: Class, sides: [Int], grams: Int, has_minimums: Bool) -> Bool {
+  [c, b, a] = sides.sorted() else panic("a parcel has three sides")
+  limits = [
+    (a, class.longest),
+    (b, class.middle),
+    (c, class.shortest),
+    (a + b + c, class.total),
+    (a + 2 * b + 2 * c, class.girth),
+    (grams, class.weight),
+    (if class.divisor is some(divisor) { (a * b * c).ceil_div(divisor) } else { 0 }, class.weight),
+  ]
+  limits.all(((value, limit)) => value <= (limit else value))
+    and not (has_minimums and is_plainly_too_small(class, sides))
+}
+
+fn is_plainly_too_small(class: Class, sides: [Int]) -> Bool {
+  sides.count(side => side >= (class.min_longest else 0)) < 1
+    or sides.count(side => side >= (class.min_middle else 0)) < 2
+}
+
+fn plain_row(classes: [Class], sides: [Int], grams: Int, has_minimums: Bool = true) -> Size? {
+  var rows = List<Size>()
+  for row, class in classes {
+    if plainly_takes(class, sides, grams, has_minimums) { rows.push(row) }
+  }
+
+  rows.sorted_by(row => classes[row].price).first()
+}
+
+fn plain_verdict(classes: [Class], sides: [Bounds], weight: Bounds) -> Verdict {
+  lows: List<Int> = sides.map(side => Int(side.low))
+  highs: List<Int> = sides.filter_map(side => side.high).map(high => Int(high))
+  low = plain_row(classes, lows, weight.low) else {
+    row = plain_row(classes, lows, weight.low, has_minimums: false) else {
+      is_too_large = plain_row(classes, lows, 0, has_minimums: false) is none
+      return if is_too_large { :too_large } else { :too_heavy }
+    }
+
+    is_sure = highs.size == 3 and is_plainly_too_small(classes[row], highs)
+    return if is_sure { :too_small(row) } else { :may_be_too_small(row) }
+  }
+
+  if highs.size < 3 { return :at_least(low) }
+  heaviest = weight.high else 9  // That's over every limit that random_class gives.
+  high = plain_row(classes, highs, heaviest) else {
+    is_size_fine = plainly_takes(classes[low], highs, 0, true)
+    return if is_size_fine { :may_be_too_heavy(low) } else { :at_least(low) }
+  }
+
+  if high != low { return :between(low, high) }
+
+  var rows = List<Size>()
+  for length in lows[0]..=highs[0] {
+    for width in lows[1]..=highs[1] {
+      for height in lows[2]..=highs[2] {
+        for grams in weight.low..=heaviest {
+          rows.push(plain_row(classes, [length, width, height], grams) else panic("it fits `low`"))
+        }
+      }
+    }
+  }
+
+  other = rows.filter(row => row != low).sorted_by(row => (classes[row].price, row)).first()
+  if other is some(row) { :between(low, row) } else { :class(low) }
+}
+
+fn random_class(edit rng: random.Rng) -> Class {
+  prices: [Price; 3] = [1, 2, 3]
+  weight = maybe_below(edit rng, 9)
+  divisor = if weight is none { none } else { maybe_below(edit rng, 40) }
+  Class {
+    name: "A",
+    price: rng.choice(prices) else panic("there are three"),
+    longest: maybe_below(edit rng, 10),
+    middle: maybe_below(edit rng, 8),
+    shortest: maybe_below(edit rng, 6),
+    total: maybe_below(edit rng, 24),
+    weight,
+    divisor: divisor.map(number => Divisor(number + 1)),
+    girth: maybe_below(edit rng, 36),
+    min_longest: maybe_below(edit rng, 10),
+    min_middle: maybe_below(edit rng, 8),
+  }
+}
+
+fn maybe_below(edit rng: random.Rng, end: Size) -> Size? {
+  if rng.below(3) == 0 { rng.below(end) } else { none }
+}
+
+fn random_bounds(edit rng: random.Rng) -> Bounds {
+  low = rng.below(6)
+  Bounds { low, high: if rng.below(12) == 0 { none } else { low + rng.below(4) } }
+}
+
+test "each verdict on a random table is the plain model's" {
+  var rng = random.new(1), withheld = 0
+  for _ in 0..40_000 {
+    classes = List.filled_by(1 + rng.below(5), _ => random_class(edit rng))
+    sides = List.filled_by(3, _ => random_bounds(edit rng))
+    weight = random_bounds(edit rng)
+    measured = Measurement { length: sides[0], width: sides[1], height: sides[2] }
+    verdict = classify(classes, measured, weight)
+    expect verdict == plain_verdict(classes, sides, weight)
+    if verdict is :between(low, _)
+        and measured.largest() is some(largest)
+        and cheapest(classes, largest, weight.high) == low {
+      withheld += 1
+    }
+  }
+
+  // Enough of them have both bounds in one class, and a cheaper one between.
+  expect withheld >= 100
 }
