@@ -104,14 +104,27 @@ proof fn has_room_for_smaller(class: Class, small: Dimensions, large: Dimensions
 }
 
 fn Class.meets_minimums(self, size: Dimensions) -> Bool {
+  // Minimums are inclusive, and a blank one doesn't apply. This shares no helper with the code.
+  claim every a: Millimeters, b: Millimeters, c: Millimeters {
+    if are_sides_of(size, a, b, c) and a >= b >= c {
+      result == (a >= (@min_longest else a) and b >= (@min_middle else b))
+    }
+  }
+
   size.longest() >= (@min_longest else 0) and size.middle() >= (@min_middle else 0)
 }
 
 // Whether it takes this size at 0 g.
-pub fn Class.takes(self, size: Dimensions) -> Bool { @meets_minimums(size) and @has_room_for(size) }
+pub fn Class.takes(self, size: Dimensions) -> Bool {
+  claim result == (@meets_minimums(size) and @has_room_for(size))
+
+  @meets_minimums(size) and @has_room_for(size)
+}
 
 // `grams` is none for a weight with no upper bound, which is over every limit.
 fn Class.bears(self, grams: Grams?) -> Bool {
+  claim result == if @weight is some(most) { grams is some(weight) and weight <= most }
+
   if grams is some(weight) { is_within(weight, @weight) } else { @weight is none }
 }
 
@@ -125,6 +138,14 @@ fn Class.carries(self, size: Dimensions, grams: Grams?) -> Bool {
 // Whether it takes any size within the bounds. If it does, it takes one whose sides are raised from
 // their lower bounds just as far as the minimums need, so it's enough to try each way to rank them.
 fn Class.might_take(self, measured: Measurement) -> Bool {
+  claim if result {
+    any size: Dimensions { measured.allows(size) and @takes(size) }
+  }
+
+  claim every size: Dimensions {
+    if measured.allows(size) and @takes(size) { result }
+  }
+
   middle = @min_middle else 0
   longest = max(@min_longest else 0, middle)
   @takes_raised(measured, longest, middle, 0)
@@ -143,10 +164,30 @@ fn Class.takes_raised(
   width: Millimeters,
   height: Millimeters,
 ) -> Bool {
+  claim if result {
+    any size: Dimensions { measured.allows(size) and @takes(size) }
+  }
+
+  // If these sides meet the minimums, trying the smallest does for every larger size.
+  claim every larger: Dimensions {
+    if @meets_minimums(Dimensions { length, width, height })
+        and is_no_larger(Dimensions { length, width, height }, larger)
+        and measured.allows(larger)
+        and @has_room_for(larger) {
+      result
+    }
+  }
+
   size = Dimensions {
     length: max(length, measured.length.low),
     width: max(width, measured.width.low),
     height: max(height, measured.height.low),
+  }
+
+  prove every larger: Dimensions {
+    if is_no_larger(size, larger) and @has_room_for(larger) { @has_room_for(size) }
+  } by {
+    has_room_for_smaller(self, size, larger)
   }
 
   measured.allows(size) and @takes(size)
@@ -154,8 +195,26 @@ fn Class.takes_raised(
 
 // Returns the row of the cheapest class that suits, and of several, the first.
 fn cheapest_where(classes: [Class], suits: fn(Class) -> Bool) -> Size? {
+  claim if result is none {
+    every class in classes { not suits(class) }
+  }
+
+  claim if result is some(best) {
+    best < classes.size and suits(classes[best]) and every row, class in classes {
+      if suits(class) { (classes[best].price, best) <= (class.price, row) }
+    }
+  }
+
   var found: Size? = none
   for row, class in classes {
+    invariant if found is some(best) {
+      best < row and suits(classes[best]) and every at in 0..row {
+        if suits(classes[at]) { (classes[best].price, best) <= (classes[at].price, at) }
+      }
+    } else {
+      every at in 0..row { not suits(classes[at]) }
+    }
+
     if (found is not some(best) or class.price < classes[best].price) and suits(class) {
       found = row
     }
@@ -179,6 +238,24 @@ fn cheapest(classes: [Class], size: Dimensions, grams: Grams?) -> Size? {
   cheapest_where(classes, class => class.carries(size, grams))
 }
 
+// Returns the row of the cheapest class that carries any size within the bounds.
+fn cheapest_possible(classes: [Class], measured: Measurement, grams: Grams) -> Size? {
+  claim if result is some(best) {
+    best < classes.size
+      and any size: Dimensions { measured.allows(size) and classes[best].carries(size, grams) }
+  }
+
+  claim every size: Dimensions {
+    every row, class in classes {
+      if measured.allows(size) and class.carries(size, grams) {
+        result is some(best) and (classes[best].price, best) <= (class.price, row)
+      }
+    }
+  }
+
+  cheapest_where(classes, class => class.bears(grams) and class.might_take(measured))
+}
+
 // Each number is a row of the table.
 pub type Verdict =
   | class(Size)
@@ -192,6 +269,30 @@ pub type Verdict =
 
 spec fn is_allowed(measured: Measurement, weight: Bounds, size: Dimensions, grams: Int) -> Bool {
   measured.allows(size) and weight.low <= grams <= (weight.high else grams)
+}
+
+spec fn has_both_bounds(
+  classes: [Class],
+  row: Size,
+  measured: Measurement,
+  weight: Bounds,
+) -> Bool {
+  measured.largest() is some(largest)
+    and cheapest(classes, measured.smallest(), weight.low) == row
+    and cheapest(classes, largest, weight.high) == row
+}
+
+// Whether some face is at least a by b, either way round. This ranks no sides.
+spec fn has_face(size: Dimensions, a: Int, b: Int) -> Bool {
+  (l, w, h) = (size.length, size.width, size.height)
+  (l >= a and (w >= b or h >= b))
+    or (w >= a and (l >= b or h >= b))
+    or (h >= a and (l >= b or w >= b))
+}
+
+// Whether it would carry this parcel without its minimums.
+spec fn Class.would_carry(self, size: Dimensions, grams: Grams) -> Bool {
+  @has_room_for(size) and grams <= (@weight else grams)
 }
 
 // The reason to give if no class carries the lower bounds.
@@ -209,20 +310,42 @@ fn why_none_carries(classes: [Class], measured: Measurement, grams: Grams) -> Ve
 }
 
 pub fn classify(classes: [Class], measured: Measurement, weight: Bounds) -> Verdict {
-  // A class is assigned exactly when both bounds fall inside it.
+  // A class is assigned only when both bounds fall inside it.
+  claim if result is :class(row) { has_both_bounds(classes, row, measured, weight) }
+
+  // It's then withheld only for a class that comes before it and carries something within them.
   claim every row: Size {
-    (result == :class(row))
-      == (measured.largest() is some(largest)
-        and cheapest(classes, measured.smallest(), weight.low) == row
-        and cheapest(classes, largest, weight.high) == row)
+    if has_both_bounds(classes, row, measured, weight) and result != :class(row) {
+      result is :between(low, other)
+        and low == row
+        and other < classes.size
+        and (classes[other].price, other) < (classes[row].price, row)
+        and any size: Dimensions {
+          measured.allows(size) and classes[other].carries(size, weight.low)
+        }
+    }
+  }
+
+  // That never happens in a table with no minimums, and nothing is too small for it.
+  claim if every class in classes { class.min_longest is none and class.min_middle is none } {
+    result is not :too_small(_) | :may_be_too_small(_) and every row: Size {
+      (result == :class(row)) == has_both_bounds(classes, row, measured, weight)
+    }
+  }
+
+  // Whatever its true size within the bounds, the parcel has a face that the class's label fits.
+  claim every size: Dimensions {
+    if result is :class(row) and measured.allows(size) {
+      has_face(size, classes[row].min_longest else 0, classes[row].min_middle else 0)
+    }
   }
 
   // Whatever its true size and weight within the bounds, the parcel fits, and no cheaper class
-  // would carry it.
+  // would carry it, nor an earlier one at the same price.
   claim every size: Dimensions, grams: Grams {
     if result is :class(row) and is_allowed(measured, weight, size, grams) {
-      row < classes.size and classes[row].carries(size, grams) and every other in classes {
-        if other.carries(size, grams) { classes[row].price <= other.price }
+      row < classes.size and classes[row].carries(size, grams) and every at, other in classes {
+        if other.carries(size, grams) { (classes[row].price, row) <= (other.price, at) }
       }
     }
   }
@@ -234,9 +357,32 @@ pub fn classify(classes: [Class], measured: Measurement, weight: Bounds) -> Verd
     }
   }
 
-  // The weight is blamed exactly when the size would have done at 0 g.
+  // The weight is blamed exactly when the size would have done at 0 g, minimums aside.
   claim if result is :too_large | :too_heavy {
-    (result is :too_heavy) == any class in classes { class.carries(measured.smallest(), 0) }
+    (result is :too_heavy) == any class in classes { class.has_room_for(measured.smallest()) }
+  }
+
+  // Minimums are blamed exactly when no class carries the lower bounds, but one would without them.
+  claim (result is :too_small(_) | :may_be_too_small(_))
+    == (cheapest(classes, measured.smallest(), weight.low) is none
+      and any class in classes { class.would_carry(measured.smallest(), weight.low) })
+
+  // The cheapest of those is named, and it's certain exactly if the upper bounds are too small too.
+  claim if result is :too_small(row) | :may_be_too_small(row) {
+    row < classes.size
+      and classes[row].would_carry(measured.smallest(), weight.low)
+      and (every at, other in classes {
+        if other.would_carry(measured.smallest(), weight.low) {
+          (classes[row].price, row) <= (other.price, at)
+        }
+      })
+      and (result is :too_small(_))
+        == (measured.largest() is some(largest) and not classes[row].meets_minimums(largest))
+  }
+
+  // A parcel isn't called too small for a class that might take it.
+  claim every size: Dimensions {
+    if result is :too_small(row) and measured.allows(size) { not classes[row].takes(size) }
   }
 
   claim if result is :at_least(row) | :may_be_too_heavy(row) {
@@ -263,7 +409,7 @@ pub fn classify(classes: [Class], measured: Measurement, weight: Bounds) -> Verd
 
   // The lower bounds may be too small for a cheaper class, and the upper ones too large or too
   // heavy for it, though it carries something between them.
-  best = cheapest_where(classes, class => class.bears(weight.low) and class.might_take(measured))
+  best = cheapest_possible(classes, measured, weight.low)
   if best is some(other) and other != low { :between(low, other) } else { :class(low) }
 }
 
