@@ -115,11 +115,7 @@ fn Class.meets_minimums(self, size: Dimensions) -> Bool {
 }
 
 // Whether it takes this size at 0 g.
-pub fn Class.takes(self, size: Dimensions) -> Bool {
-  claim result == (@meets_minimums(size) and @has_room_for(size))
-
-  @meets_minimums(size) and @has_room_for(size)
-}
+pub fn Class.takes(self, size: Dimensions) -> Bool { @meets_minimums(size) and @has_room_for(size) }
 
 // `grams` is none for a weight with no upper bound, which is over every limit.
 fn Class.bears(self, grams: Grams?) -> Bool {
@@ -130,7 +126,9 @@ fn Class.bears(self, grams: Grams?) -> Bool {
 
 fn Class.carries(self, size: Dimensions, grams: Grams?) -> Bool {
   claim result
-    == (@takes(size) and if @weight is some(most) { grams is some(weight) and weight <= most })
+    == (@meets_minimums(size)
+      and @has_room_for(size)
+      and if @weight is some(most) { grams is some(weight) and weight <= most })
 
   @bears(grams) and @takes(size)
 }
