@@ -30,7 +30,6 @@
 - If parcels are weighed, each is printed once its front has left the scale and all that has passed the top frame by then is measured or known to be dead. Whatever comes behind it waits its turn.
 - A beam is blind for a parcel if more than 20 mm of it passed with no usable reading. It's used again once it reads clear.
 - A beam that's dark at power-on, or for more than 3 m of belt, is dead and not suspect, even if it comes back. So is a side beam that's still dark when the parcel is measured. The parcel is measured without it.
-- A run of neighboring beams that dies and comes back is outside README.md's limits, for weights as for sizes.
 - A frame's first and last beams are never suspect, since they have one neighbor.
 - Of several suspect beams, the lowest numbered is named, top before side. A beam is suspect only for the shadow that made it so.
 - A shadow's 10 mm are added up over all of it, and leave out belt on which its own beam or a neighbor gave no usable reading.

@@ -56,3 +56,36 @@ printf 'class,price,longest,middle,shortest,total,weight\nAny,1,,,,,30000\n' > b
 grep ' g$' out | paste - weights | awk '
   !($2 <= $6 && $6 <= $4 && $4 - $2 == 10) { print "weight " NR ": " $0; failed = 1 }
   END { exit failed || NR != 500 }'
+
+# The example of minimums in README.md.
+code=0
+printf 'box 280x210x12\nbox 120x80x12\nbox 60x40x12\nbox 99x80x60\nbox 140x110x29\n' \
+  | "$PROGRAM" --prices "$examples/minimums.csv" > out || code=$?
+test "$code" = 1
+grep '  class' out > classes
+diff - classes <<'END'
+  class   Letter, price 2.10
+  class   Small, price 4.50
+  class   none: too small for Letter
+  class   none: it may be too small for Small
+  class   none: the bounds run from Small to Letter
+END
+
+# 1,000 crooked boxes near those minimums. Any class that's sold has to be the one for the true
+# size, and over 400 have to be sold.
+awk 'BEGIN {
+  print "gap 100\nspeed 800"
+  for (n = 0; n < 1000; n++) {
+    long = 90 + n * 37 % 81; width = 60 + n * 53 % 61; height = 20 + n * 7 % 13
+    printf "box %dx%dx%d turn=%d\n", long, width, height, n * 29 % 360
+    if (width > long) { side = long; long = width; width = side }
+    if (long >= 140 && width >= 90 && height <= 30) print "Letter," > "classes"
+    else print (long >= 100 && width >= 70 ? "Small," : "none:") > "classes"
+  }
+}' > small.scene
+code=0
+"$PROGRAM" --prices "$examples/minimums.csv" small.scene > out || code=$?
+test "$code" = 1
+grep '  class' out | paste classes - | awk '
+  $3 != "none:" { sold++; if ($3 != $1) { print "parcel " NR ": " $0; failed = 1 } }
+  END { exit failed || NR != 1000 || sold <= 400 }'
