@@ -26,6 +26,9 @@ const carrier_minimums =
     + "Letter,2.10,340,250,30,,500,,,140,90\nSmall,4.50,600,,,,2000,,,100,70\n"
     + "Medium,7.00,1200,,,,10000,5000,,150,110\nLarge,15.00,,,,,25000,6000,2400,150,110\n"
 
+const line_breaks =
+  "{heading.trim()},\"weight\n\",\"\r\nmin_longest\"\n" + "Letter,2.10,340,250,30,,500,140\n"
+
 fn with_tool(scene: fn()) {
   table_text = "{heading}Small,4.20,,,,300\nLarge,9,,,,500\n"
   scenarios.run(
@@ -44,6 +47,7 @@ fn with_tool(scene: fn()) {
       ("middle_197", "min_middle,{heading}197,Box,5.00,,,,\n"),
       ("longest_299", "min_longest,{heading}299,Box,5.00,,,,\n"),
       ("middle_251", "{heading.trim()},min_middle\nLetter,2.10,340,250,30,,251\n"),
+      ("line_breaks", line_breaks),
       ("empty", heading),
       ("belt", "box 100x80x50 turn=30\n"),
     ],
@@ -681,4 +685,34 @@ test "minimums change no size or weight" with scenarios {
 
     expect plain == with_minimums and plain.count(" g") == 3
   })
+}
+
+test "a line break in a heading doesn't switch its column off" with scenarios {
+  scene = """
+    gap 700
+    box 280x210x12 weight=3000
+    box 60x40x12 weight=50
+    box 280x210x12 weight=100
+    """
+  output = """
+    parcel 1
+      length  278 to 288 mm
+      width   209 to 221 mm
+      height  11 to 17 mm
+      weight  3000 to 3010 g
+      class   none: too heavy for every class
+    parcel 2
+      length  57 to 67 mm
+      width   37 to 49 mm
+      height  11 to 17 mm
+      weight  50 to 60 g
+      class   none: too small for Letter
+    parcel 3
+      length  278 to 288 mm
+      width   209 to 220 mm
+      height  11 to 17 mm
+      weight  100 to 110 g
+      class   Letter, price 2.10
+    """
+  expect_run("line_breaks", scene, 1, output)
 }
