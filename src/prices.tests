@@ -264,6 +264,74 @@ test "a table is read, in any order, exactly when nothing in it would be passed 
   expect is_blank and tariff == parse(table_of(six))
 }
 
+// Unicode's white space, and then what only looks like it.
+const white_space = " \t\n\r\u{b}\u{c}\u{85}\u{a0}\u{1680}\u{2003}\u{2028}\u{2029}\u{202f}\u{3000}"
+const invisible = "\u{0}\u{1f}\u{ad}\u{200b}\u{200e}\u{2060}\u{feff}"
+
+fn random_padding(edit rng: random.Rng, chars: [Char]) -> Text {
+  var padding = ""
+  while rng.chance(0.2) {
+    padding.push_char(rng.choice(chars) else panic("there are choices"))
+  }
+
+  padding
+}
+
+test "whatever is around its heading, each column is applied, and only a stray mark is refused" {
+  columns: List<Column> = [
+    ("class", "A", "B"),
+    ("price", "1", "2"),
+    ("longest", "400", ""),
+    ("middle", "300", ""),
+    ("shortest", "200", ""),
+    ("total", "800", ""),
+    ("weight", "500", ""),
+    ("divisor", "5000", ""),
+    ("girth", "1200", ""),
+    ("min_longest", "140", ""),
+    ("min_middle", "90", ""),
+    ("", "", ""),
+    ("", "", ""),
+  ]
+  full = Class {
+    name: "A",
+    price: 1,
+    longest: 400,
+    middle: 300,
+    shortest: 200,
+    total: 800,
+    weight: 500,
+    divisor: 5000,
+    girth: 1200,
+    min_longest: 140,
+    min_middle: 90,
+  }
+
+  var rng = random.new(1)
+  for _ in 0..2000 {
+    chars = if rng.chance(0.5) {
+      white_space.char_list()
+    } else {
+      (white_space + invisible).char_list()
+    }
+
+    var padded = List<Column>()
+    for (name, first, second) in columns {
+      (before, after) = (random_padding(edit rng, chars), random_padding(edit rng, chars))
+      padded.push(("\"{before}{name}{after}\"", first, second))
+    }
+
+    rng.shuffle(edit padded)
+    text = table_of(padded)
+    tariff = parse(text) catch _ {
+      expect invisible.char_list().any(mark => text.contains("{mark}"))
+      continue
+    }
+
+    expect tariff == Tariff { classes: [full, Class { name: "B", price: 2 }], is_by_weight: true }
+  }
+}
+
 // A plain model of the rules for a class, which tries every size and weight within the bounds. It
 // shares no helper with the code.
 fn plainly_takes(class: Class, sides: [Int], grams: Int, has_minimums: Bool) -> Bool {
