@@ -17,10 +17,12 @@
 11. Weighing changes no size, and a table with no `weight` column has nothing weighed.
 12. I'm never sold a class that my parcel is too small for.
 13. Minimums change no size or weight, and a table with no minimums is priced by its limits alone.
+14. Every column of my table is applied, or the table is refused.
 
 ## Other rules
 - Of two classes at one price, the one in the earlier row is given. Each row is a class of its own, even if it shares a name and a price, so bounds that hold sizes of both get neither.
 - A price table is refused if it has no classes, a heading twice, cells under a blank heading, or a row whose limits don't go down from longest to shortest.
+- White space in a heading is Unicode's, so it includes a no-break space. A message about a row counts no line break that's in a heading.
 - A minimum is checked only against its row's limit for the same side. So `min_middle` may be above `min_longest`, and a row that no parcel could fit is accepted.
 - `too small for X` is about X alone. Another row may take the parcel's upper bounds.
 - A parcel with a missing upper bound on a side gets no class, even from a row that has no limits.

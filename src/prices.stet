@@ -1,5 +1,6 @@
 // The operator's price table, and the class that it gives a measured parcel.
 import csv
+import unicode
 import ./size { Bounds, Dimensions, Grams, Measurement, Millimeters }
 
 pub type Money = Decimal(2)
@@ -424,13 +425,24 @@ fn Class.side_with_minimum_above_limit(self) -> Text? {
   none
 }
 
+// Returns the table with no white space at either end of a heading.
+fn with_trimmed_headings(text: Str) -> Text {
+  var reader = csv.reader(text, ','), changes = List<csv.Change>()
+  if reader.next() {
+    for column, heading in reader.row {
+      changes.push(:set(reader.row_number, column, unicode.trim(heading)))
+    }
+  }
+
+  csv.with_changes(text, csv.Writer.for_programs(','), changes)
+}
+
 // Describes each column that no field would read, unless it's all blank, as spreadsheets leave
 // them.
 fn extra_columns(rows: [List<Text>]) -> List<Text> {
   headings = rows.first() else return []
   var unused = csv.column_names<Class>(), extra = List<Text>()
-  for column, cell in headings {
-    heading = cell.trim()
+  for column, heading in headings {
     if unused.find_where(name => name == heading) is some(at) {
       _ = unused.remove(at)
     } else if not heading.is_empty() {
@@ -445,7 +457,10 @@ fn extra_columns(rows: [List<Text>]) -> List<Text> {
 
 // Every column but the optional ones has to be there, and no other, so that a misspelled heading
 // can't lift a limit.
-pub fn parse(text: Str) -> Tariff {
+pub fn parse(saved: Str) -> Tariff {
+  // The check for extra columns and the decoder have to see the same headings, or a column could
+  // be accepted and then not applied.
+  text = with_trimmed_headings(saved) catch e { fail InvalidTable { message: "{e}" } }
   rows = csv.rows(text, ',') catch e { fail InvalidTable { message: "{e}" } }
   extra = extra_columns(rows)
   if not extra.is_empty() {
@@ -477,5 +492,5 @@ pub fn parse(text: Str) -> Tariff {
     }
   }
 
-  Tariff { classes, is_by_weight: rows[0].any(heading => heading.trim() == "weight") }
+  Tariff { classes, is_by_weight: rows[0].has("weight") }
 }
