@@ -716,3 +716,35 @@ test "a line break in a heading doesn't switch its column off" with scenarios {
     """
   expect_run("line_breaks", scene, 1, output)
 }
+
+test "an envelope doesn't pay for a neighbor that hangs over the belt's edge" with scenarios {
+  scene = """
+    gap 650
+    box 1000x80x80 turn=60 weight=5000
+    box 280x210x12 weight=450
+    box 330x210x120 turn=27 weight=1257
+    dead scale at=700
+    revived scale at=900
+    """
+  output = """
+    parcel 1
+      length  at least 677 mm
+      width   at least 79 mm
+      height  at least 79 mm
+      weight  none: it may not fit on the scale
+      class   none: it may be too large for Medium
+    parcel 2
+      length  278 to 288 mm
+      width   209 to 221 mm
+      height  11 to 17 mm
+      weight  none: the scale's readings disagree, so something else may be on it
+      class   none: it may be too heavy for Letter
+    parcel 3
+      length  329 to 340 mm
+      width   209 to 221 mm
+      height  119 to 125 mm
+      weight  1250 to 1260 g
+      class   Small, price 4.50
+    """
+  expect_run("carrier", scene, 1, output)
+}
