@@ -70,6 +70,16 @@ pub fn weigh(belt: Belt, readings: [Reading]) -> Weight {
     }
   }
 
+  // Something that the top frame can't see may be on the platform too. If there's one reading that
+  // counts, and is of the parcel alone, the others can't put the true weight out of bounds.
+  claim every grams: Grams {
+    every reading in readings {
+      if belt.counts(reading) and reading.grams > 0 and could_read(reading, grams) {
+        result.bounds().has(grams)
+      }
+    }
+  }
+
   // The bounds are no wider than the scale makes them.
   claim if result is :weighed(bounds) {
     any reading in readings {
