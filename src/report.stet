@@ -15,10 +15,11 @@ fn bounds_text(bounds: Bounds, unit: Str = "mm") -> Text {
 }
 
 table obstacle_text(obstacle: Obstacle) -> Str {
-  :may_not_fit  => "it may not fit on the scale"
-  :not_alone    => "it may not have been alone on the scale, so leave 650 mm around it"
-  :blind_beams  => "blind beams may have hidden something on the scale"
-  :read_nothing => "the scale read nothing"
+  :may_not_fit       => "it may not fit on the scale"
+  :not_alone         => "it may not have been alone on the scale, so leave 650 mm around it"
+  :blind_beams       => "blind beams may have hidden something on the scale"
+  :read_nothing      => "the scale read nothing"
+  :readings_disagree => "the scale's readings disagree, so something else may be on it"
 }
 
 fn weight_text(weight: Weight) -> Text {

@@ -9,7 +9,7 @@ const slack = 2
 pub data Reading { tick: Int, grams: Load }
 
 // Why a parcel wasn't weighed, in the order in which the reasons are given.
-pub type Obstacle = may_not_fit | not_alone | blind_beams | read_nothing
+pub type Obstacle = may_not_fit | not_alone | blind_beams | read_nothing | readings_disagree
 
 pub type Weight = weighed(Bounds) | unweighed(Obstacle)
 
@@ -38,6 +38,14 @@ spec fn Belt.is_alone_at(self, tick: Int) -> Bool {
 
 spec fn Belt.counts(self, reading: Reading) -> Bool {
   @is_alone_at(reading.tick) and are_all_off(@unwatched, reading.tick)
+}
+
+spec fn Belt.has_two_loads(self, readings: [Reading]) -> Bool {
+  any one in readings {
+    any other in readings {
+      @counts(one) and @counts(other) and 0 < one.grams < other.grams
+    }
+  }
 }
 
 // Whether the scale, dead or alive, could read this with just such a weight on it.
@@ -93,9 +101,11 @@ pub fn weigh(belt: Belt, readings: [Reading]) -> Weight {
     }
   }
 
-  // A parcel goes unweighed only if no reading above 0 counts, and gets the first reason.
+  // A parcel goes unweighed only if no reading above 0 counts, or two of them differ, and gets the
+  // first reason.
   claim (result is :weighed(_))
-    == any reading in readings { belt.counts(reading) and reading.grams > 0 }
+    == ((any reading in readings { belt.counts(reading) and reading.grams > 0 })
+      and not belt.has_two_loads(readings))
   claim if result is :unweighed(obstacle) {
     obstacle
       == if not any reading in readings { is_wholly_on(belt.parcel, reading.tick) } {
@@ -104,8 +114,10 @@ pub fn weigh(belt: Belt, readings: [Reading]) -> Weight {
         Obstacle.not_alone
       } else if not any reading in readings { belt.counts(reading) } {
         Obstacle.blind_beams
-      } else {
+      } else if not any reading in readings { belt.counts(reading) and reading.grams > 0 } {
         Obstacle.read_nothing
+      } else {
+        Obstacle.readings_disagree
       }
   }
 
@@ -118,6 +130,15 @@ pub fn weigh(belt: Belt, readings: [Reading]) -> Weight {
   counted = alone.filter(reading => not reading.may_have_any(belt.unwatched))
   if counted.is_empty() { return :unweighed(:blind_beams) }
 
+  prove every reading in counted { readings.has(reading) and belt.counts(reading) }
+  prove every reading in readings {
+    if belt.counts(reading) { counted.has(reading) }
+  }
+
   found = counted.first_where(reading => reading.grams > 0) else return :unweighed(:read_nothing)
+  if counted.any(reading => reading.grams > 0 and reading.grams != found.grams) {
+    return :unweighed(:readings_disagree)
+  }
+
   :weighed(bounds_of(found.grams))
 }

@@ -37,6 +37,14 @@ test "readings of 0 are passed over" {
   expect weigh_among([span(6500, 7000)], [], readings) == :unweighed(:read_nothing)
 }
 
+test "one reading above 0 that differs leaves a parcel unweighed, but only if it counts" {
+  (tick, counts) = each((5799, false), (5800, true), (7000, true), (7798, true), (7799, false))
+  var readings = steady(700)
+  readings[tick].grams = each(690, 710, 30_000)
+  expect weigh_among([], [], readings)
+    == if counts { :unweighed(:readings_disagree) } else { weighed_700 }
+}
+
 test "the first reason that applies is given" {
   (ahead, behind, dead) = (span(4000, 4500), span(6000, 6500), steady(0))
   long = Belt { parcel: span(5000, 7399), neighbors: [ahead], unwatched: [ahead] }
