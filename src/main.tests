@@ -748,3 +748,20 @@ test "an envelope doesn't pay for a neighbor that hangs over the belt's edge" wi
     """
   expect_run("carrier", scene, 1, output)
 }
+
+test "switching on a light doesn't let a loose contact through" with scenarios {
+  with_tool(() => {
+    expect play_at_market(
+      "box 280x210x12\ndead side 100 at=73\nlight 1500 at=80\nrevived side 100 at=81\n"
+    ) == refused_parcel("side beam 100 may have a loose contact")
+    expect play_at_market(
+      "box 280x210x12\ndead top 60 at=182\nlight 1500 at=188\nrevived top 60 at=190\n"
+    ) == refused_parcel("top beam 60 may have a loose contact")
+  })
+}
+
+test "switching on a light doesn't make a parcel of a loose contact" with scenarios {
+  scene = "dead top 40 at=102\nlight 2200 at=108\nrevived top 40 at=110"
+  output = "warning: top beam 40 may have a loose contact\nno parcel was measured"
+  expect_run("market", scene, 1, output)
+}
