@@ -416,6 +416,62 @@ test "wherever a contact comes loose, whatever is measured is a real parcel at i
   for seed in 0..200 { check_loose_contact(seed) }
 }
 
+// A lamp that's switched on and off up to ten times in each millimeter, so that it spoils a few
+// pulses in a hundred. It's never bright enough to dazzle.
+fn flashing_lamp(edit rng: random.Rng, from: F64, to: F64) -> List<Event> {
+  var events = List<Event>(), place = from
+  while place < to {
+    level = if events.size % 2 == 0 { rng.between(1500, 2800) } else { rng.below(500) }
+    events.push(at(place, :light(level, 0)))
+    place += draw(edit rng, 0.1, 0.2)
+  }
+
+  events
+}
+
+// The box covers 50 to 90 mm of the belt, top beams 162 to 221, and side beams 0 to 5.
+test "a changing light hides no loose contact that's seen, and makes up none" {
+  set_time_limit(120s)
+  var rng = random.new(0), refused = 0
+  parcel = box(40.0, 120.0, 12.0)
+  for _ in 0..400 {
+    (frame, beam): (rig.Frame, rig.Beam) = if rng.chance(0.5) {
+      (:top, rng.between(1, 140))
+    } else {
+      (:side, rng.between(20, 382))
+    }
+
+    from = draw(edit rng, 45.0, 85.0)
+    fault = Fault { frame, beam, from, to: from + draw(edit rng, 1.0, 12.0) }
+    speed = rng.choice([400, 1000, 1600, safe_speed]) else panic("there are choices")
+    events = [at(0.0, :speed(speed))] + fault.events() + flashing_lamp(edit rng, 25.0, 180.0)
+    Played { scans, refusals, .. } = play_all([parcel], events)
+    if refusals.is_empty() {
+      expect scans.size == 1 and scans[0].fits(parcel)
+    } else {
+      expect scans.is_empty() and refusals == [:loose_contact(frame, beam)]
+      refused += 1
+    }
+  }
+
+  expect refused >= 200  // The others fell between two readings, or cost their beam its track.
+}
+
+test "a changing light gets no sound parcel refused" {
+  set_time_limit(120s)
+  for seed in 0..60 {
+    var rng = random.new(seed)
+    parcels = random_line(edit rng).parcels
+    back = parcels[parcels.size - 1].back()
+    var events =
+      [at(0.0, :speed(rng.between(1000, safe_speed)))] + flashing_lamp(edit rng, 30.0, back + 60.0)
+    if rng.chance(0.5) { events += comb_of_dying_beams(edit rng, 30.0) }
+    scans = play(parcels, events).0
+    expect scans.size == parcels.size
+    for index, scan in scans { expect scan.fits(parcels[index]) }
+  }
+}
+
 fn loose(frame: rig.Frame, beam: rig.Beam, from: F64, to: F64) -> List<Event> {
   Fault { frame, beam, from, to }.events()
 }
