@@ -35,6 +35,7 @@
 - A frame's first and last beams are never suspect, since they have one neighbor.
 - Of several suspect beams, the lowest numbered is named, top before side. A beam is suspect only for the shadow that made it so.
 - A shadow's 10 mm are added up over all of it, and leave out belt on which its own beam or a neighbor gave no usable reading.
+- A pulse that's spoiled by a jump in the room light doesn't count against its beam there, and is like no pulse at all. If that leaves over 20 mm of the lower neighbor unread, the beam below it has to read clear too.
 - A top shadow isn't suspect if it could be the tip of a parcel's corner, whose other shadows fell between readings. That takes a fast belt, and a parcel within a few beams of it.
 - Empty belt of any length counts, if every working beam was clear at the same place. So a parcel whose middle passes along a wide run of blind beams is refused as more than one.
 - A neck under 30 mm doesn't make one piece, so parts that meet only at their corners may be refused as more than one parcel.

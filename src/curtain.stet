@@ -15,8 +15,11 @@ pub type Curtain {
   // The tracks' states again, as bits, for finding edges.
   clear: Beams,
   dark: Beams,
-  // The beams whose latest reading was unsure.
+  // The beams whose latest reading was unsure or spoiled.
   unsure: Beams,
+  // The tick of each beam's last usable reading, or where its track began, unless it has read
+  // unsure since.
+  sound_at: [Int?; beam_count],
   next_to_sweep: Beam = 0,
   pub readonly history: History,
   // The history is complete from this tick on.
@@ -137,6 +140,7 @@ pub fn Curtain.new(frame: Frame) -> Curtain {
     clear: Beams(),
     dark: Beams(),
     unsure: Beams(),
+    sound_at: [unread.cleared_at; beam_count],
     history: History(),
     kept_from: unread.cleared_at,
     ever_out: Beams(),
@@ -146,13 +150,24 @@ pub fn Curtain.new(frame: Frame) -> Curtain {
 
 // A track passes over a few unsure readings, so the belt that they were taken on is noted here.
 fn Curtain.note_doubt(edit self, beam: Beam, reading: Reading, tick: Int) {
-  is_unsure = reading is :unsure
-  if is_unsure == @unsure.has(beam) { return }
-
-  @unsure.set(beam, is_unsure)
-  if not is_unsure and @tracks[beam].last_usable() is some(first) and first < tick {
-    @history.add_doubt(beam, Span { first, last: tick })
+  if reading is :unsure | :spoiled {
+    @unsure.set(beam, true)
+    if reading is :unsure { @sound_at[beam] = none }
+    return
   }
+
+  if @unsure.has(beam) {
+    @unsure.set(beam, false)
+    if @tracks[beam].last_usable() is some(first) and first < tick {
+      @history.add_doubt(beam, Span { first, last: tick })
+    }
+
+    if @sound_at[beam] is some(first) and first < tick {
+      @history.add_blink(beam, Span { first, last: tick })
+    }
+  }
+
+  @sound_at[beam] = tick
 }
 
 fn Curtain.scan(edit self, beam: Beam, edit odometer: Odometer) {
@@ -272,11 +287,18 @@ pub fn Curtain.blind_over(self, span: Span) -> Beams {
   blind
 }
 
-// Whether this is remembered belt on which a beam kept track, with no unsure reading.
+// Whether this is remembered belt on which a beam kept track, with no unsure reading. A blink is
+// the light's doing and not the beam's, so it counts like any belt between two readings.
 pub spec fn Curtain.could_read(self, beam: Beam, tick: Int) -> Bool {
   @kept_from <= tick < @tracks[beam].cleared_at
-    and not (any doubt in @history.doubts[beam] { doubt.first <= tick <= doubt.last })
-    and not history.has_lapse(@history.gaps[beam], Span { first: tick, last: tick })
+    and not (any doubt in @history.doubts[beam] { @is_lost_in(doubt, beam, tick) })
+    and not any gap in @history.gaps[beam] {
+      gap.last - gap.first > 40 and @is_lost_in(gap, beam, tick)
+    }
+}
+
+spec fn Curtain.is_lost_in(self, span: Span, beam: Beam, tick: Int) -> Bool {
+  span.first <= tick <= span.last and not @history.blinks[beam].has(span)
 }
 
 pub spec fn Curtain.read_clear(self, beam: Beam, tick: Int) -> Bool {
@@ -289,9 +311,13 @@ pub fn Curtain.usable_ticks(self, beam: Beam) -> Ticks {
   claim every tick: Int { result.has(tick) == @could_read(beam, tick) }
 
   var usable = Ticks(Span { first: @kept_from, last: @tracks[beam].cleared_at - 1 })
-  for doubt in @history.doubts[beam] { usable.remove(doubt) }
+  blinks = @history.blinks[beam]
+  for doubt in @history.doubts[beam] {
+    if not blinks.has(doubt) { usable.remove(doubt) }
+  }
+
   for gap in @history.gaps[beam] {
-    if history.is_too_long(gap) { usable.remove(gap) }
+    if history.is_too_long(gap) and not blinks.has(gap) { usable.remove(gap) }
   }
 
   usable

@@ -16,13 +16,15 @@ pub type History {
   // For each beam, the stretches between clear readings that held no shadow, in order.
   pub readonly gaps: List<List<Span>> = List.filled(beam_count, List<Span>()),
   pub readonly shadows: List<Shadow> = [],
-  // For each beam, the stretches between two usable readings that held an unsure one.
+  // For each beam, the stretches between two usable readings that held an unsure or spoiled one.
   pub readonly doubts: List<List<Span>> = List.filled(beam_count, List<Span>()),
+  // Those that held nothing but spoiled ones, even if the beam lost track there.
+  pub readonly blinks: List<List<Span>> = List.filled(beam_count, List<Span>()),
   // The belt that each parcel's shadows surely cover, in order.
   pub readonly groups: List<Span> = [],
 }
   claim @gaps.size == beam_count and every gaps in @gaps { is_in_order(gaps) }
-  claim @doubts.size == beam_count
+  claim @doubts.size == beam_count and @blinks.size == beam_count
   // No two parcels are less than 60 mm apart.
   claim are_apart(@groups)
 
@@ -92,6 +94,7 @@ pub fn History.add(edit self, beam: Beam, stretch: Stretch) {
 }
 
 pub fn History.add_doubt(edit self, beam: Beam, span: Span) { @doubts[beam].push(span) }
+pub fn History.add_blink(edit self, beam: Beam, span: Span) { @blinks[beam].push(span) }
 
 fn History.add_to_group(edit self, sure: Span) {
   proved require sure.first <= sure.last
@@ -209,6 +212,7 @@ pub fn History.forget_before(edit self, tick: Int) {
   }
 
   for edit doubts in @doubts { doubts.retain(doubt => doubt.last >= tick) }
+  for edit blinks in @blinks { blinks.retain(blink => blink.last >= tick) }
   @shadows.retain(shadow => shadow.possible.last >= tick)
   @groups.retain(group => group.last >= tick)
 }

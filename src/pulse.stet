@@ -2,7 +2,8 @@
 import ./rig { Beam, Frame, Level, Rig, full_scale }
 
 // A dead beam reads as dark too. `unsure` is for a receiver that's dazzled, or a beam that's dim.
-pub type Reading = clear | dark | unsure
+// `spoiled` is for a pulse during which the room light jumped, and says nothing against its beam.
+pub type Reading = clear | dark | unsure | spoiled
 
 // How much light an emitter has to add to count as arriving, and how little to count as missing.
 const clear_from = 300
@@ -30,8 +31,12 @@ pub fn interpret(before: Level, lit: Level, after: Level) -> Reading {
     (if lit == before { result == :dark }) and (if lit >= before + 300 { result == :clear })
   }
 
+  // However far the light jumps, a beam that arrives in full isn't taken for a failing one.
+  claim if lit == before + 1200 or lit == after + 1200 { result is :clear | :spoiled }
+
   if lit - max(before, after) >= clear_from { return :clear }
-  if lit - min(before, after) <= dark_up_to and lit < full_scale { :dark } else { :unsure }
+  if lit - min(before, after) <= dark_up_to and lit < full_scale { return :dark }
+  if (after - before).abs() > dark_up_to { :spoiled } else { :unsure }
 }
 
 // Extends the encoder's 16 bits. It has to be read at least once in every 32 m of belt.

@@ -5,8 +5,9 @@ test "room light is subtracted" {
 }
 
 test "a lamp that's switched during the pulse is neither a beam nor a shadow" {
-  expect interpret(200, 1400, 1400) == :unsure
-  expect interpret(1400, 1400, 200) == :unsure
+  expect interpret(200, 1400, 1400) == :spoiled
+  expect interpret(1400, 1400, 200) == :spoiled
+  expect interpret(200, 1400, 1300) == :spoiled
 }
 
 test "a dazzled receiver and a dim beam are unsure" {

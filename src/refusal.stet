@@ -18,7 +18,28 @@ pub type Refusal =
   | several_parcels
 
 spec fn is_flanked(frame: Curtain, beam: Beam, tick: Int) -> Bool {
-  0 < beam < 383 and frame.read_clear(beam - 1, tick) and frame.read_clear(beam + 1, tick)
+  0 < beam < 383
+    and frame.read_clear(beam - 1, tick)
+    and frame.read_clear(beam + 1, tick)
+    and not is_blinked_past(frame, beam - 1, tick)
+}
+
+spec fn is_blinked_past(frame: Curtain, beam: Beam, tick: Int) -> Bool {
+  beam > 0 and not frame.read_clear(beam - 1, tick) and any blink in frame.history.blinks[beam] {
+    blink.first <= tick <= blink.last and blink.last - blink.first > 40
+  }
+}
+
+// Whether a whole part could have passed this beam in a long blink. In the side frame it would have
+// darkened the beam below too, so that one decides.
+fn could_have_blinked_past(frame: Curtain, beam: Beam, tick: Int) -> Bool {
+  claim result == is_blinked_past(frame, beam, tick)
+
+  frame.history.blinks[beam].any(
+    blink => history.is_too_long(blink) and blink.first <= tick <= blink.last
+  )
+    and beam > 0
+    and not frame.clear_ticks(beam - 1).has(tick)
 }
 
 spec fn ticks_alone(frame: Curtain, beam: Beam, start: Int, end: Int) -> Int {
@@ -70,7 +91,8 @@ fn lone(frame: Curtain, shadows: [Shadow]) -> List<Shadow> {
           == every done in shadow.sure.first..tick { is_flanked(frame, beam, done) }
         invariant length == ticks_alone(frame, beam, shadow.sure.first, tick)
 
-        if not (left.has(tick) and right.has(tick)) {
+        if not (left.has(tick) and right.has(tick))
+            or could_have_blinked_past(frame, beam - 1, tick) {
           is_throughout = false
         } else if usable.has(tick) {
           length += 1

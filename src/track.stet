@@ -87,7 +87,7 @@ pub fn Track.record(edit self, reading: Reading, tick: Int) -> Stretch? {
 
   if @has_lapsed(tick) { @state = :out }
   match reading {
-    :unsure => none
+    :unsure | :spoiled => none
     :dark => {
       @state = match @state {
         :clear => :dark(Span { first: tick, last: tick })
