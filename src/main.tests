@@ -765,3 +765,47 @@ test "switching on a light doesn't make a parcel of a loose contact" with scenar
   output = "warning: top beam 40 may have a loose contact\nno parcel was measured"
   expect_run("market", scene, 1, output)
 }
+
+test "a side beam that's loose just ahead of a parcel on a fast belt isn't its height"
+    with scenarios {
+  scene = """
+    speed 1900
+    box 200x150x12
+    gap 105
+    dead side 100 at=330
+    revived side 100 at=354
+    box 280x210x12 turn=90
+    """
+  output = """
+    parcel 1
+      length  193 to 221 mm
+      width   149 to 179 mm
+      height  11 to 22 mm
+      class   Flat, price 2.10
+    parcel 2
+      class   none: side beam 100 may have a loose contact
+    """
+  expect_run("market", scene, 1, output)
+}
+
+test "a side beam that's loose just ahead of a glint and a parcel isn't its height" with scenarios {
+  scene = """
+    box 200x150x12
+    gap 161
+    dazzled top 192 at=344
+    shaded top 192 at=361
+    dead side 100 at=372
+    revived side 100 at=402
+    box 90x80x12
+    """
+  output = """
+    parcel 1
+      length  198 to 209 mm
+      width   149 to 160 mm
+      height  11 to 17 mm
+      class   Letter, price 2.10
+    parcel 2
+      class   none: side beam 100 may have a loose contact
+    """
+  expect_run("minimums", scene, 1, output)
+}
