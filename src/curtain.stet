@@ -41,6 +41,13 @@ pub type Curtain {
       is_accounted_for(@history, beam, tick, @readings)
     }
   }
+  // A shadow is judged by the beams next to it, so none may begin on belt that's forgotten. That
+  // goes for one that has yet to end too, and for one that has yet to begin.
+  claim every shadow in @history.shadows { @kept_from <= shadow.sure.first }
+  claim every beam: Beam {
+    if @tracks[beam].state is :dark(run) { @kept_from <= run.first }
+  }
+  claim @kept_from <= @latest
   // No darkness is overlooked.
   claim every beam: Beam, tick: Int {
     if tick >= @kept_from and @readings.has((beam, :dark, tick)) {

@@ -472,6 +472,40 @@ test "a changing light gets no sound parcel refused" {
   }
 }
 
+// The side frame is 60 mm behind the top one, and rests while that sees nothing. So it's still
+// watching this belt, or has only just begun to, when the parcel ahead is done with. The glint
+// makes the second parcel's record reach further back.
+test "a side beam that's loose anywhere between two parcels is blamed or changes no size" {
+  set_time_limit(120s)
+  var rng = random.new(0), refused = 0
+  for _ in 0..400 {
+    front = 90.0 + draw(edit rng, 60.0, 140.0)
+    parcels = [box(40.0, 120.0, 12.0), box(40.0, 120.0, 12.0, front: front)]
+    to = front - draw(edit rng, 0.0, 30.0)
+    most = rng.choice([10.0, 30.0, 120.0]) else panic("there are choices")
+    fault = Fault {
+      frame: :side,
+      beam: rng.between(20, 382),
+      from: to - draw(edit rng, 1.0, most),
+      to,
+    }
+
+    speed = rng.choice([400, 1000, 1800, safe_speed]) else panic("there are choices")
+    glint = [
+      at(front - draw(edit rng, 0.0, 18.0), :beams(:top, 192, 192, :dazzled)),
+      at(front, :beams(:top, 192, 192, :shaded)),
+    ]
+    Played { scans, refusals, .. } =
+      play_all(parcels, [at(0.0, :speed(speed))] + fault.events() + glint)
+    expect scans.size + refusals.size == 2
+    expect scans.all(scan => scan.fits(parcels[0]) and scan.measurement.height.spread() <= 14)
+    expect refusals.all(reason => reason == :loose_contact(:side, fault.beam))
+    refused += refusals.size
+  }
+
+  expect refused >= 100
+}
+
 fn loose(frame: rig.Frame, beam: rig.Beam, from: F64, to: F64) -> List<Event> {
   Fault { frame, beam, from, to }.events()
 }
