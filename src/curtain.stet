@@ -25,9 +25,9 @@ pub type Curtain {
   // The history is complete from this tick on.
   kept_from: Int,
   pub readonly ever_out: Beams,
-  // Every reading since power-on, and the tick of the latest.
+  // The tick of the latest reading, and every reading since power-on.
+  latest: Int,
   readings: ProofOnly<Readings> = proof_only(Readings()),
-  latest: ProofOnly<Int>,
 }
   // A dead beam casts no shadow, since each one lies between two clear readings of its beam.
   claim every shadow in @history.shadows { was_seen(shadow, @readings) }
@@ -151,7 +151,7 @@ pub fn Curtain.new(frame: Frame) -> Curtain {
     history: History(),
     kept_from: unread.cleared_at,
     ever_out: Beams(),
-    latest: proof_only(power_on),
+    latest: power_on,
   }
 }
 
@@ -191,7 +191,7 @@ fn Curtain.scan(edit self, beam: Beam, edit odometer: Odometer) {
   tick = odometer.ticks - rig.offset(@frame)
   @note_doubt(beam, reading, tick)
   @readings = proof_only(@readings.with_key((beam, reading, tick)))
-  @latest = proof_only(tick)
+  @latest = tick
   if @tracks[beam].record(reading, tick) is some(stretch) {
     @history.add(beam, stretch)
     is_lapse = stretch.shadow is none and history.is_too_long(stretch.span)
@@ -294,10 +294,17 @@ pub fn Curtain.blind_over(self, span: Span) -> Beams {
   blind
 }
 
+// A beam that's still clear counts as such until its next reading. A shadow may have only just
+// ended when it's judged, before the beams next to it have been read again.
+fn Curtain.usable_until(self, beam: Beam) -> Int {
+  cleared_at = @tracks[beam].cleared_at
+  if @sound_at[beam] == cleared_at { @latest } else { cleared_at - 1 }
+}
+
 // Whether this is remembered belt on which a beam kept track, with no unsure reading. A blink is
 // the light's doing and not the beam's, so it counts like any belt between two readings.
 pub spec fn Curtain.could_read(self, beam: Beam, tick: Int) -> Bool {
-  @kept_from <= tick < @tracks[beam].cleared_at
+  @kept_from <= tick <= @usable_until(beam)
     and not (any doubt in @history.doubts[beam] { @is_lost_in(doubt, beam, tick) })
     and not any gap in @history.gaps[beam] {
       gap.last - gap.first > 40 and @is_lost_in(gap, beam, tick)
@@ -317,7 +324,7 @@ pub spec fn Curtain.read_clear(self, beam: Beam, tick: Int) -> Bool {
 pub fn Curtain.usable_ticks(self, beam: Beam) -> Ticks {
   claim every tick: Int { result.has(tick) == @could_read(beam, tick) }
 
-  var usable = Ticks(Span { first: @kept_from, last: @tracks[beam].cleared_at - 1 })
+  var usable = Ticks(Span { first: @kept_from, last: @usable_until(beam) })
   blinks = @history.blinks[beam]
   for doubt in @history.doubts[beam] {
     if not blinks.has(doubt) { usable.remove(doubt) }
@@ -341,8 +348,19 @@ pub fn Curtain.clear_ticks(self, beam: Beam) -> Ticks {
   clear
 }
 
-// Drops everything that ended before `tick`.
+// Drops everything that ended before `tick`, but for what's needed to judge a shadow that goes on
+// past it.
 pub fn Curtain.forget_before(edit self, tick: Int) {
-  @history.forget_before(tick)
-  @kept_from = max(@kept_from, tick)
+  var from = min(tick, @latest)
+  for each in @tracks {
+    if each.state is :dark(run) { from = min(from, run.first) }
+  }
+
+  while @history.shadows.first_where(each => each.sure.first < from <= each.possible.last)
+      is some(cut) {
+    from = cut.sure.first
+  }
+
+  @history.forget_before(from)
+  @kept_from = max(@kept_from, from)
 }

@@ -92,6 +92,13 @@ fn missing(set: Ticks) -> List<Int> {
   List.filled_by(16, step => 5 + 10 * step).filter(mm => not set.has(mm * ticks_per_mm))
 }
 
+test "a clear beam counts as clear until it's read again" with Rig = one_box() {
+  var curtain = Curtain(:top), odometer = start_odometer()
+  curtain.run_to(40, edit odometer)
+  while odometer.ticks < 46 * ticks_per_mm { curtain.scan(0, edit odometer) }
+  expect missing(curtain.clear_ticks(1))[0] == 55 and missing(curtain.clear_ticks(190))[0] == 35
+}
+
 test "a beam doesn't read clear where it's shaded, dead or dazzled, however briefly"
     with Rig = one_box([
       Event { at: 20.0, action: :beams(:top, 1, 1, :dazzled) },
@@ -111,6 +118,10 @@ test "a beam doesn't read clear where it's shaded, dead or dazzled, however brie
   expect missing(curtain.clear_ticks(190)) == [35, 45, 55, 65, 75, 85, 95, 105, 115, 125]
   expect missing(curtain.usable_ticks(190)) == [65]
 
+  // The box's shadows run from 30 to 130 mm, and that belt is kept or forgotten with them.
   curtain.forget_before(40 * ticks_per_mm)
-  expect missing(curtain.clear_ticks(1)) == [5, 15, 25, 35] and curtain.history.doubts[1].is_empty()
+  expect missing(curtain.clear_ticks(0)) == [5, 15, 25]
+  curtain.forget_before(140 * ticks_per_mm)
+  expect missing(curtain.clear_ticks(1)) == List.filled_by(14, step => 5 + 10 * step)
+  expect curtain.history.doubts[1].is_empty()
 }
