@@ -182,6 +182,18 @@ test "20 mm between two close parcels is noticed, with beams dead" with scenario
   })
 }
 
+test "one dazzled beam doesn't join two close parcels, after a flash or beside dead beams"
+    with scenarios {
+  trouble = each(
+    "dazzled top 0-383 at=50\nshaded top 0-383 at=55\ndazzled top 160 at=197\nshaded top 160 at=215",
+    "dead top 161-166 at=0\ndazzled top 160 at=199\nshaded top 160 at=217",
+  )
+  with_tool(() => {
+    expect play_at_market("gap 20\nbox 200x150x100\n{trouble}\nbox 200x150x100\n")
+      == refused_parcel(too_close)
+  })
+}
+
 test "a suspect beam's reason comes before that of close parcels" with scenarios {
   (frame, beam) = each(("top", 20), ("side", 300))
   with_tool(() => {
