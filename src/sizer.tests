@@ -350,6 +350,78 @@ test "however close together parcels are, each size that's given is that of one 
   expect mild >= 30
 }
 
+// Dazzles `count` top beams from `first` on, for nearly as long as a beam can keep track, across
+// the 20 mm of belt that begin at `from`.
+fn glint_across(edit rng: random.Rng, first: Int, count: Int, from: F64) -> List<Event> {
+  start = from + draw(edit rng, -2.0, 3.0)
+  [
+    at(start, :beams(:top, first, first + count - 1, :dazzled)),
+    at(start + draw(edit rng, 16.0, 19.5), :beams(:top, first, first + count - 1, :shaded)),
+  ]
+}
+
+// The gap is from 110 to 130 mm, and the boxes cover top beams 154 to 229. Up to six beams are
+// dazzled across it, with dead ones on either side, and the sun flashes somewhere else.
+test "sun on a few beams hides no gap, whatever else fails, unless a whole neck could hide" {
+  set_time_limit(120s)
+  var rng = random.new(0)
+  parcels = [box(60.0, 150.0, 30.0), box(60.0, 150.0, 30.0, front: 130.0)]
+  for _ in 0..300 {
+    (first, count) = (rng.between(154, 224), rng.between(1, 6))
+    var events = glint_across(edit rng, first, count, 110.0)
+    left = if rng.chance(0.2) { rng.between(7, 60) } else { rng.below(7) }
+    right = rng.below(min(7, 15 - count - if left < 7 { left } else { 0 }))
+    if left > 0 {
+      events.push(at(0.0, :beams(:top, first - left, first - 1, :dead)))
+    }
+
+    if right > 0 {
+      events.push(at(0.0, :beams(:top, first + count, first + count + right - 1, :dead)))
+    }
+
+    if rng.chance(0.5) {
+      flash = if rng.chance(0.5) {
+        draw(edit rng, 40.0, 85.0)
+      } else {
+        draw(edit rng, 140.0, 190.0)
+      }
+
+      events.push(at(flash, :beams(:top, 0, 383, :dazzled)))
+      events.push(at(flash + draw(edit rng, 1.0, 15.0), :beams(:top, 0, 383, :shaded)))
+    }
+
+    expect play_all(parcels, events).refusals == [:several_parcels]
+  }
+}
+
+// The neck is from 110 to 130 mm, on top beams 185 to 199.
+test "a 30 mm neck holds a parcel together, even if each of its beams is dead or dazzled" {
+  set_time_limit(120s)
+  var rng = random.new(0)
+  end = Part { length: 60.0, width: 100.0, height: 30.0 }
+  neck = Part { length: 80.0, width: 30.0, height: 30.0, along: 40.0, across: 1.0 }
+  parcel = Parcel { parts: [end, neck, Part { ..end, along: 80.0 }], front: 50.0 }
+  for _ in 0..100 {
+    var events = List<Event>(), first = 185, is_dead = rng.chance(0.5)
+    while first < 200 {
+      last = min(first + rng.below(6), 199)
+      if is_dead {
+        events.push(at(0.0, :beams(:top, first, last, :dead)))
+      } else {
+        events += [
+          at(117.0, :beams(:top, first, last, :dazzled)),
+          at(123.0, :beams(:top, first, last, :shaded)),
+        ]
+      }
+
+      (first, is_dead) = (last + 1, not is_dead)
+    }
+
+    found = measure(parcel, events)
+    expect found.holds(140.0, 100.0, 30.0) and found.largest() is not none
+  }
+}
+
 // A beam that's dark from one place on the belt to another, whatever is there.
 data Fault { frame: rig.Frame, beam: rig.Beam, from: F64, to: F64 }
 
