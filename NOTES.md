@@ -39,7 +39,7 @@
 - A top shadow isn't suspect if it could be the tip of a parcel's corner, whose other shadows fell between readings. That takes a fast belt, and a parcel within a few beams of it.
 - Empty belt of any length counts, if every working beam was clear at the same place. So a parcel whose middle passes along a wide run of blind beams is refused as more than one.
 - A neck under 30 mm doesn't make one piece, so parts that meet only at their corners may be refused as more than one parcel.
-- Up to six beams in a row that are briefly dazzled or dim don't count as working there. If every beam is blind for a parcel, belt is empty only where no seven in a row failed to read clear.
+- Up to six beams in a row that are briefly dazzled or dim don't count as working there, unless they make 15 in a row with the beams that are blind at that place. A run of seven or more dead ones doesn't add to that. If every beam is blind for a parcel, belt is empty only where no 15 in a row failed to read clear.
 - The run ends with a warning if seven or more top beams in a row were each blind at some time. That includes the belt that runs on to weigh the last parcel.
 - A `weight` column has parcels weighed even if all its cells are blank.
 - Whether a parcel fits on the scale goes by the belt that it takes up, so a long one may fit if it's turned.

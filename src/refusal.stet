@@ -1,7 +1,7 @@
 // Decides whether the shadows on a stretch of belt can be trusted to be one parcel's.
 //
 // This only looks at the record, and asks for no pulse of its own, so it can't move any bounds.
-import ./beams { Beams }
+import ./beams { Beams, Run }
 import ./curtain { Curtain }
 import ./history { History, Shadow }
 import ./outline
@@ -165,18 +165,46 @@ fn suspects(frame: Curtain, shadows: [Shadow]) -> List<Shadow> {
   )
 }
 
-// The beams that were blind or unsure somewhere in `span`, in runs too narrow to hide a part.
-fn patchy(seen: History, blind: Beams, span: Span) -> Beams {
-  var failing = copy blind, narrow = Beams()
+// A parcel is 30 mm across where its parts join, so it covers at least 15 beams there.
+fn could_hide_a_neck(run: Run) -> Bool {
+  (run.last - run.first + 1) * beam_pitch >= 30 * ticks_per_mm
+}
+
+// The runs of beams on which sun could hide a parcel at this tick. Those are seven unsure beams in
+// a row, or fewer that could hide a whole neck along with blind ones.
+fn glare(top: Curtain, tick: Int) -> List<Run> {
+  place = Span { first: tick, last: tick }
+  blind = top.blind_over(place)
+  var unsure = Beams(), failing = copy blind
   for beam in 0..beam_count {
-    if seen.has_doubt(beam, span) { failing.set(beam, true) }
+    if not blind.has(beam) and top.history.has_doubt(beam, place) {
+      unsure.set(beam, true)
+      failing.set(beam, true)
+    }
   }
 
-  for run in failing.runs() {
-    for beam in run.first..=run.last { narrow.set(beam, not outline.could_hide_a_part(run)) }
+  // A parcel that passes along a wide run of dead beams is refused, and a glint doesn't change
+  // that.
+  for dead in blind.without(top.history.lapsed_over(place)).runs() {
+    if not outline.could_hide_a_part(dead) { continue }
+    for beam in dead.first..=dead.last { failing.set(beam, false) }
   }
 
-  narrow
+  unsure.runs().filter(run => outline.could_hide_a_part(run))
+    + failing.runs().filter(run => could_hide_a_neck(run))
+}
+
+// Whether any of these shadows goes on through glare at this tick.
+fn is_bridged(top: Curtain, shadows: [Shadow], tick: Int) -> Bool {
+  claim if result {
+    any shadow in shadows { shadow.possible.first <= tick < shadow.possible.last }
+  }
+
+  runs = glare(top, tick)
+  shadows.any(
+    shadow => shadow.possible.first <= tick < shadow.possible.last
+      and runs.any(run => run.first <= shadow.beam <= run.last)
+  )
 }
 
 spec fn is_between(tick: Int, shadows: [Shadow]) -> Bool {
@@ -205,11 +233,9 @@ spec fn could_be_a_break(tick: Int, shadows: [Shadow], seen: History) -> Bool {
   is_between(tick, shadows) and is_unsure_or_clear(tick, shadows, seen)
 }
 
-// The ticks that have a whole shadow before them and one after, and that no shadow could cover.
-//
-// A shadow goes on through unsure readings. Those of a `patchy` beam count for nothing, or a glint
-// of sun could join two parcels. Elsewhere they count, or it could cut one in two.
-fn unshaded(seen: History, shadows: [Shadow], patchy: Beams) -> List<Int> {
+// The ticks that have a whole shadow before them and one after, and that no shadow could cover but
+// where its beam read unsure.
+fn unshaded(seen: History, shadows: [Shadow]) -> List<Int> {
   claim every tick: Int {
     if is_a_break(tick, shadows) { result.has(tick) }
   }
@@ -230,7 +256,7 @@ fn unshaded(seen: History, shadows: [Shadow], patchy: Beams) -> List<Int> {
       }
     }
 
-    if not patchy.has(beam) {
+    if not seen.has_doubt(beam, possible) {
       left.remove(Span { first: possible.first, last: possible.last - 1 })
       continue
     }
@@ -251,7 +277,7 @@ fn unshaded(seen: History, shadows: [Shadow], patchy: Beams) -> List<Int> {
   left.list()
 }
 
-// Whether so many beams read clear, at one of these ticks, that no part could hide between them.
+// Whether so many beams read clear, at one of these ticks, that no neck could hide between them.
 fn is_clear_across(top: Curtain, ticks: [Int]) -> Bool {
   var unread = List.filled(ticks.size, Beams())
   for beam in 0..beam_count {
@@ -259,11 +285,11 @@ fn is_clear_across(top: Curtain, ticks: [Int]) -> Bool {
     for at, tick in ticks { unread[at].set(beam, not clear.has(tick)) }
   }
 
-  unread.any(each => not each.runs().any(run => outline.could_hide_a_part(run)))
+  unread.any(each => not each.runs().any(run => could_hide_a_neck(run)))
 }
 
 // Whether the frame saw empty belt between these shadows, across all its working beams.
-fn saw_empty_belt(top: Curtain, shadows: [Shadow], span: Span, blind: Beams) -> Bool {
+fn saw_empty_belt(top: Curtain, shadows: [Shadow], blind: Beams) -> Bool {
   claim every tick: Int, beam: Beam {
     if is_a_break(tick, shadows) and not blind.has(beam) { result }
   }
@@ -272,7 +298,9 @@ fn saw_empty_belt(top: Curtain, shadows: [Shadow], span: Span, blind: Beams) -> 
     any tick: Int { could_be_a_break(tick, shadows, top.history) }
   }
 
-  ticks = unshaded(top.history, shadows, patchy(top.history, blind, span))
+  // A shadow goes on through unsure readings. Those count for nothing, or a glint of sun could join
+  // two parcels. But in wider glare they count, or it could cut one in two.
+  ticks = unshaded(top.history, shadows).filter(tick => not is_bridged(top, shadows, tick))
   if ticks.is_empty() { return false }
 
   // If every beam lost track somewhere, shadows were lost too, and their absence shows nothing.
@@ -325,5 +353,5 @@ pub fn of(top: Curtain, side: Curtain, span: Span, blind_top: Beams) -> Refusal?
     return :loose_contact(:side, lowest.beam)
   }
 
-  if saw_empty_belt(top, shadows, span, blind_top) { :several_parcels } else { none }
+  if saw_empty_belt(top, shadows, blind_top) { :several_parcels } else { none }
 }

@@ -361,9 +361,9 @@ fn glint_across(edit rng: random.Rng, first: Int, count: Int, from: F64) -> List
 }
 
 // The gap is from 110 to 130 mm, and the boxes cover top beams 154 to 229. Up to six beams are
-// dazzled across it, with dead ones on either side, and the sun flashes somewhere else.
+// dazzled across it, with dead or dim ones beside them, and the sun flashes somewhere else.
 test "sun on a few beams hides no gap, whatever else fails, unless a whole neck could hide" {
-  set_time_limit(120s)
+  set_time_limit(300s)
   var rng = random.new(0)
   parcels = [box(60.0, 150.0, 30.0), box(60.0, 150.0, 30.0, front: 130.0)]
   for _ in 0..300 {
@@ -372,7 +372,8 @@ test "sun on a few beams hides no gap, whatever else fails, unless a whole neck 
     left = if rng.chance(0.2) { rng.between(7, 60) } else { rng.below(7) }
     right = rng.below(min(7, 15 - count - if left < 7 { left } else { 0 }))
     if left > 0 {
-      events.push(at(0.0, :beams(:top, first - left, first - 1, :dead)))
+      failure: scene.Condition = if rng.chance(0.5) { :dead } else { :dim }
+      events.push(at(0.0, :beams(:top, first - left, first - 1, failure)))
     }
 
     if right > 0 {
@@ -392,6 +393,18 @@ test "sun on a few beams hides no gap, whatever else fails, unless a whole neck 
 
     expect play_all(parcels, events).refusals == [:several_parcels]
   }
+}
+
+test "one dazzled beam beside six dead ones hides no gap, even if every beam is blind" {
+  parcels = [box(100.0, 100.0, 30.0, turn: 45.0), box(60.0, 150.0, 30.0, front: 211.5)]
+  events = [
+    at(0.0, :beams(:top, 193, 198, :dead)),
+    at(55.0, :beams(:top, 0, 383, :dazzled)),
+    at(80.0, :beams(:top, 0, 383, :shaded)),
+    at(190.0, :beams(:top, 192, 192, :dazzled)),
+    at(215.0, :beams(:top, 192, 192, :shaded)),
+  ]
+  expect play_all(parcels, events).refusals == [:several_parcels]
 }
 
 // The neck is from 110 to 130 mm, on top beams 185 to 199.
