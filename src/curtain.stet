@@ -294,17 +294,12 @@ pub fn Curtain.blind_over(self, span: Span) -> Beams {
   blind
 }
 
-// A beam that's still clear counts as such until its next reading. A shadow may have only just
-// ended when it's judged, before the beams next to it have been read again.
-fn Curtain.usable_until(self, beam: Beam) -> Int {
-  cleared_at = @tracks[beam].cleared_at
-  if @sound_at[beam] == cleared_at { @latest } else { cleared_at - 1 }
-}
-
 // Whether this is remembered belt on which a beam kept track, with no unsure reading. A blink is
 // the light's doing and not the beam's, so it counts like any belt between two readings.
 pub spec fn Curtain.could_read(self, beam: Beam, tick: Int) -> Bool {
-  @kept_from <= tick <= @usable_until(beam)
+  cleared_at = @tracks[beam].cleared_at
+  @kept_from <= tick
+    and (tick < cleared_at or (@sound_at[beam] == cleared_at and tick <= @latest))
     and not (any doubt in @history.doubts[beam] { @is_lost_in(doubt, beam, tick) })
     and not any gap in @history.gaps[beam] {
       gap.last - gap.first > 40 and @is_lost_in(gap, beam, tick)
@@ -324,7 +319,11 @@ pub spec fn Curtain.read_clear(self, beam: Beam, tick: Int) -> Bool {
 pub fn Curtain.usable_ticks(self, beam: Beam) -> Ticks {
   claim every tick: Int { result.has(tick) == @could_read(beam, tick) }
 
-  var usable = Ticks(Span { first: @kept_from, last: @usable_until(beam) })
+  // A beam that's still clear counts as such until its next reading. A shadow may have only just
+  // ended when it's judged, before the beams next to it have been read again.
+  cleared_at = @tracks[beam].cleared_at
+  last = if @sound_at[beam] == cleared_at { @latest } else { cleared_at - 1 }
+  var usable = Ticks(Span { first: @kept_from, last })
   blinks = @history.blinks[beam]
   for doubt in @history.doubts[beam] {
     if not blinks.has(doubt) { usable.remove(doubt) }
