@@ -256,7 +256,8 @@ fn unshaded(seen: History, shadows: [Shadow]) -> List<Int> {
       }
     }
 
-    if not seen.has_doubt(beam, possible) {
+    doubts = seen.doubts[beam].filter(doubt => doubt.overlaps(possible))
+    if doubts.is_empty() {
       left.remove(Span { first: possible.first, last: possible.last - 1 })
       continue
     }
@@ -270,7 +271,7 @@ fn unshaded(seen: History, shadows: [Shadow]) -> List<Int> {
       }
 
       place = Span { first: tick, last: tick }
-      if not seen.has_doubt(beam, place) { left.remove(place) }
+      if not doubts.any(doubt => doubt.overlaps(place)) { left.remove(place) }
     }
   }
 
@@ -298,13 +299,15 @@ fn saw_empty_belt(top: Curtain, shadows: [Shadow], blind: Beams) -> Bool {
     any tick: Int { could_be_a_break(tick, shadows, top.history) }
   }
 
-  // A shadow goes on through unsure readings. Those count for nothing, or a glint of sun could join
-  // two parcels. But in wider glare they count, or it could cut one in two.
-  ticks = unshaded(top.history, shadows).filter(tick => not is_bridged(top, shadows, tick))
+  ticks = unshaded(top.history, shadows)
   if ticks.is_empty() { return false }
 
   // If every beam lost track somewhere, shadows were lost too, and their absence shows nothing.
-  not blind.is_full() or is_clear_across(top, ticks)
+  if blind.is_full() { return is_clear_across(top, ticks) }
+
+  // A shadow goes on through unsure readings. Those count for nothing, or a glint of sun could join
+  // two parcels. But in wider glare they count, or it could cut one in two.
+  ticks.any(tick => not is_bridged(top, shadows, tick))
 }
 
 // Says why the shadows over `span` mustn't be measured, or returns none if they may be.
