@@ -24,6 +24,8 @@ pub type Curtain {
   pub readonly history: History,
   // The history is complete from this tick on.
   kept_from: Int,
+  // The belt before this tick is done with, and is only kept for the shadows that go on past it.
+  needed_from: Int,
   pub readonly ever_out: Beams,
   // The tick of the latest reading, and every reading since power-on.
   latest: Int,
@@ -41,13 +43,15 @@ pub type Curtain {
       is_accounted_for(@history, beam, tick, @readings)
     }
   }
-  // A shadow is judged by the beams next to it, so none may begin on belt that's forgotten. That
-  // goes for one that has yet to end too, and for one that has yet to begin.
-  claim every shadow in @history.shadows { @kept_from <= shadow.sure.first }
+  // A shadow is judged by the beams next to it, so none that's still needed may begin on belt
+  // that's forgotten. That goes for one that has yet to end too, and for one that has yet to begin.
+  claim every shadow in @history.shadows {
+    if shadow.possible.last >= @needed_from { @kept_from <= shadow.sure.first }
+  }
   claim every beam: Beam {
     if @tracks[beam].state is :dark(run) { @kept_from <= run.first }
   }
-  claim @kept_from <= @latest
+  claim @kept_from <= @latest and @kept_from <= @needed_from
   // No darkness is overlooked.
   claim every beam: Beam, tick: Int {
     if tick >= @kept_from and @readings.has((beam, :dark, tick)) {
@@ -150,6 +154,7 @@ pub fn Curtain.new(frame: Frame) -> Curtain {
     sound_at: [unread.cleared_at; beam_count],
     history: History(),
     kept_from: unread.cleared_at,
+    needed_from: unread.cleared_at,
     ever_out: Beams(),
     latest: power_on,
   }
@@ -255,7 +260,7 @@ pub spec fn Curtain.is_blind(self, beam: Beam, span: Span) -> Bool {
 
 // The beams that can't account for all of `span`, and so can't show that any of it is empty.
 pub fn Curtain.blind_over(self, span: Span) -> Beams {
-  require span.first >= @kept_from
+  require span.first >= @needed_from
 
   claim every beam: Beam { result.has(beam) == @is_blind(beam, span) }
 
@@ -355,11 +360,11 @@ pub fn Curtain.forget_before(edit self, tick: Int) {
     if each.state is :dark(run) { from = min(from, run.first) }
   }
 
-  while @history.shadows.first_where(each => each.sure.first < from <= each.possible.last)
-      is some(cut) {
-    from = cut.sure.first
+  for shadow in @history.shadows {
+    if shadow.possible.last >= tick { from = min(from, shadow.sure.first) }
   }
 
   @history.forget_before(from)
   @kept_from = max(@kept_from, from)
+  @needed_from = max(@needed_from, tick)
 }

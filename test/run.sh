@@ -32,6 +32,20 @@ grep ' mm$' out | paste - truth | awk '
   !($2 <= $6 && $6 <= $4 && $4 - $2 <= 25) { print "side " NR ": " $0; failed = 1 }
   END { exit failed || NR != 3000 }'
 
+# 1,000 tall boxes under side beams that come loose in turn, so that there's always one dark. Each
+# has to be printed, and the side frame's record mustn't grow with the belt.
+awk 'BEGIN {
+  print "gap 60\nspeed 2000"
+  for (n = 0; n < 1000; n++) {
+    printf "box 100x100x700\ndead side %d at=10\n", 360 + n % 10 * 2
+    printf "revived side %d at=10\n", 360 + (n + 1) % 10 * 2
+  }
+}' > loose.scene
+code=0
+timeout 50 "$PROGRAM" --prices any.csv loose.scene > out || code=$?
+test "$code" = 1
+test "$(grep -c '^parcel' out)" = 1000
+
 # The example in README.md.
 echo 'box 330x210x120 turn=27 weight=1257' | "$PROGRAM" --prices "$examples/carrier.csv" > out
 tail -n 2 out > priced
