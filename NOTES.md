@@ -1,7 +1,7 @@
 # Notes
 
 ## Open questions about the spec
-- **What's printed if both bounds fall in one class, but a cheaper row takes a size between them?** Minimums make that possible. A parcel of 137 to 147 by 109 to 121 by 27 to 33 mm is too short for a Letter at its lower bounds and too thick at its upper ones, yet it may be a Letter. Rule 2 then gives it no class. No reason is specified, so it's taken to be `the bounds run from Small to Letter`, which names the lower bounds' class and then the cheapest row that takes anything within the bounds.
+None.
 
 ## Rules that must always hold
 1. My parcel's true size is between the bounds that are printed.
@@ -10,9 +10,9 @@
 4. A dead beam is never taken as proof of empty space. It widens the bounds.
 5. Stopping the belt adds nothing to my parcel's length.
 6. Room light is never taken for a beam, or for a shadow.
-7. A suspect beam's shadow never makes up a parcel, and never leads to a printed size or class.
+7. A suspect beam's shadow never makes up a parcel, and never leads to a printed size or class. Within README.md's limits, nor does any loose contact.
 8. I'm never given one size or price for things with empty belt seen between them.
-9. A parcel within README.md's limits doesn't lose its class to rules 7 and 8, unless a beam comes loose.
+9. If everything is within README.md's limits and no beam comes loose, my parcel doesn't lose its weight or class to rules 7 and 8, or to readings that disagree.
 10. Within README.md's limits, my parcel's true weight is between the bounds that are printed. No neighbor, stop, dead beam or dead scale makes them wrong.
 11. Weighing changes no size, and a table with no `weight` column has nothing weighed.
 12. I'm never sold a class that my parcel is too small for.
@@ -23,6 +23,7 @@
 - Of two classes at one price, the one in the earlier row is given. Each row is a class of its own, even if it shares a name and a price, so bounds that hold sizes of both get neither.
 - A price table is refused if it has no classes, a heading twice, cells under a blank heading, or a row whose limits don't go down from longest to shortest.
 - White space in a heading is Unicode's, so it includes a no-break space. A message about a row counts no line break that's in a heading.
+- If both bounds fall in one class but cheaper rows take something between them, the cheapest of those is named second.
 - A minimum is checked only against its row's limit for the same side. So `min_middle` may be above `min_longest`, and a row that no parcel could fit is accepted.
 - `too small for X` is about X alone. Another row may take the parcel's upper bounds.
 - A parcel with a missing upper bound on a side gets no class, even from a row that has no limits.
@@ -36,7 +37,7 @@
 - Of several suspect beams, the lowest numbered is named, top before side. A beam is suspect only for the shadow that made it so.
 - A shadow's 10 mm are added up over all of it, and leave out belt on which its own beam or a neighbor gave no usable reading.
 - A pulse that's spoiled by a jump in the room light doesn't count against its beam there, and is like no pulse at all. If that leaves over 20 mm of the lower neighbor unread, the beam below it has to read clear too.
-- A top shadow isn't suspect if it could be the tip of a parcel's corner, whose other shadows fell between readings. That takes a fast belt, and a parcel within a few beams of it.
+- A top shadow isn't suspect if it could be the tip of a parcel's corner, whose other shadows fell between readings. That takes a neighbor that went unread as it passed, and no beam between it and the parcel that surely read clear there.
 - Empty belt of any length counts, if every working beam was clear at the same place. So a parcel whose middle passes along a wide run of blind beams is refused as more than one.
 - A neck under 30 mm doesn't make one piece, so parts that meet only at their corners may be refused as more than one parcel.
 - Up to six beams in a row that are briefly dazzled or dim don't count as working there, unless they make 15 in a row with the beams that are blind at that place. A run of seven or more dead ones doesn't add to that. If every beam is blind for a parcel, belt is empty only where no 15 in a row failed to read clear.
