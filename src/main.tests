@@ -85,6 +85,51 @@ test "each parcel gets its own price, and an earlier one with no class still mak
   ]
 }
 
+test "drums are sized, and one that's taller than the side frame gets no class" with scenarios {
+  scene = """
+    # A hat box, and a tube that is taller than the side frame.
+    drum 200x300
+
+    drum 90x800 shift=-120  # upright
+    """
+  output = """
+    parcel 1
+      length  197 to 206 mm
+      width   197 to 206 mm
+      height  299 to 305 mm
+      class   Size 80, price 8.50
+    parcel 2
+      length  88 to 96 mm
+      width   85 to 95 mm
+      height  at least 767 mm
+      class   none: it may be too large for Size 100
+    """
+  expect run(market, arguments: "--prices prices.csv belt.scene", scene_file: scene)
+    == printed(1, output)
+}
+
+test "of two classes at one price the earlier is given, whatever the order of the columns"
+    with scenarios {
+  prices = "total,price,,class,shortest,middle,longest\n900,9.00,,Large,,,\n600,5.00,,First,,,\n700,5.00,,Second,,,\n"
+  scene = """
+    box 200x150x100
+    box 300x200x150
+    """
+  output = """
+    parcel 1
+      length  198 to 208 mm
+      width   149 to 159 mm
+      height  99 to 105 mm
+      class   First, price 5.00
+    parcel 2
+      length  298 to 308 mm
+      width   197 to 208 mm
+      height  149 to 155 mm
+      class   Second, price 5.00
+    """
+  expect run(prices, scene) == printed(0, output)
+}
+
 test "a girth column limits a class, and has nothing weighed" with scenarios {
   prices = "{heading.trim()},girth\nSmall,5.00,600,,,,500\nLarge,9.00,1000,,,,2000\n"
   output = """
@@ -332,6 +377,27 @@ test "dead beams cost a parcel its class if they leave it in doubt" with scenari
   )
 }
 
+test "dead and dim beams are named for each frame, through a stop and in flickering light"
+    with scenarios {
+  scene = """
+    light 2200 flicker=300
+    dim side 49-50
+    dead top 154-156
+    box 200x150x100
+    stop 5 at=100
+    """
+  output = """
+    parcel 1
+      length  198 to 215 mm
+      width   143 to 163 mm
+      height  97 to 107 mm
+      without top beams 154-156
+      without side beams 49-50
+      class   Size 60, price 7.50
+    """
+  expect run(market, scene) == printed(0, output)
+}
+
 test "a belt that couldn't be watched isn't reported as empty" with scenarios {
   expect run(two_sizes, "") == printed(0, "no parcel was measured")
 
@@ -375,6 +441,33 @@ test "a warning takes no number, a refused parcel takes one, and the run goes on
     "parcel 3",
     "  class   Small, price 4.20",
   ]
+}
+
+test "each parcel is told its own lowest loose beam, and the next is priced" with scenarios {
+  scene = """
+    box 280x210x12
+    dead top 60 at=182
+    light 1500 at=188
+    revived top 60 at=190
+    box 280x210x12
+    dead side 90 at=100
+    revived side 90 at=130
+    dead side 70 at=200
+    revived side 70 at=230
+    box 280x210x12
+    """
+  output = """
+    parcel 1
+      class   none: top beam 60 may have a loose contact
+    parcel 2
+      class   none: side beam 70 may have a loose contact
+    parcel 3
+      length  278 to 289 mm
+      width   209 to 222 mm
+      height  11 to 17 mm
+      class   Flat, price 2.10
+    """
+  expect run(market, scene) == printed(1, output)
 }
 
 test "switching on a light doesn't let a loose contact through" with scenarios {
@@ -469,6 +562,27 @@ test "one dazzled beam doesn't join two close parcels, after a flash or beside d
   )
   expect run(market, "gap 20\nbox 200x150x100\n{trouble}\nbox 200x150x100\n")
     == refused_parcel(too_close)
+}
+
+test "a neck whose beams are all dead or dazzled isn't taken for a gap" with scenarios {
+  scene = """
+    dead top 185-190
+    dead top 194-199
+    box 60x100x40
+    and box 80x30x40 along=40 across=1
+    and box 60x100x40 along=80
+    dazzled top 191-193 at=67
+    shaded top 191-193 at=73
+    """
+  output = """
+    parcel 1
+      length  138 to 158 mm
+      width   97 to 117 mm
+      height  39 to 45 mm
+      without top beams 185-190, 194-199
+      class   Size 60, price 7.50
+    """
+  expect run(market, scene) == printed(0, output)
 }
 
 test "a suspect beam's reason comes before that of close parcels" with scenarios {
@@ -776,6 +890,8 @@ test "bad input ends with 2, before anything is measured" with scenarios {
   belt = "box 100x80x50 turn=30\n"
   expect run(two_sizes, "box 50x50x50\nstop")
     == bad_input("standard input: line 2: expected the seconds")
+  expect run(market, "box 200x150x100\nbox 200x150\n")
+    == bad_input("standard input: line 2: expected LENGTHxWIDTHxHEIGHT")
   expect run(heading, arguments: "-p prices.csv belt.scene", scene_file: belt)
     == bad_input("prices.csv: there are no classes")
   expect run(two_sizes, arguments: "-p missing belt.scene", scene_file: belt)
