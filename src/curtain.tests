@@ -1,12 +1,5 @@
+import ./fixtures { at, one_box, span }
 import ./rig { Rig, ticks_per_mm }
-import ./scene { Event, Parcel, Part, Scene }
-import ./simulator { Simulator }
-
-// A box that covers 30 to 130 mm of the belt, and top beams 172 to 211.
-fn one_box(events: [Event] = []) -> Simulator {
-  box = Part { length: 100.0, width: 80.0, height: 30.0 }
-  Simulator(Scene { parcels: [Parcel { parts: [box], front: 30.0 }], events })
-}
 
 fn start_odometer() -> Odometer { Odometer(Rig.encoder()) }
 
@@ -19,7 +12,7 @@ fn Curtain.run_to(edit self, mm: Int, edit odometer: Odometer) {
 
 fn pairs(set: Beams) -> List<(Int, Int)> { set.runs().map(run => (Int(run.first), Int(run.last))) }
 
-test "only the beams near the two edges are rescanned" with Rig = one_box() {
+test "only the beams near the two edges are rescanned" with Rig = one_box(30.0) {
   var curtain = Curtain(:top), odometer = start_odometer()
   curtain.run_to(20, edit odometer)
   expect curtain.follow_edges(edit odometer) == 0 and not curtain.sees_something()
@@ -41,43 +34,42 @@ test "only the beams near the two edges are rescanned" with Rig = one_box() {
 }
 
 test "beams that are dead, die or are dazzled are blind"
-    with Rig = one_box([
-      Event { at: 0.0, action: :beams(:top, 180, 181, :dead) },
-      Event { at: 60.0, action: :beams(:top, 190, 190, :dead) },
-      Event { at: 60.0, action: :beams(:top, 200, 200, :dazzled) },
-      Event { at: 90.0, action: :beams(:top, 200, 200, :shaded) },
+    with Rig = one_box(30.0, [
+      at(0.0, :beams(:top, 180, 181, :dead)),
+      at(60.0, :beams(:top, 190, 190, :dead)),
+      at(60.0, :beams(:top, 200, 200, :dazzled)),
+      at(90.0, :beams(:top, 200, 200, :shaded)),
     ]) {
   var curtain = Curtain(:top), odometer = start_odometer()
   curtain.run_to(160, edit odometer)
-  expect pairs(curtain.blind_over(Span { first: 50, last: 270 }))
-    == [(180, 181), (190, 190), (200, 200)]
+  expect pairs(curtain.blind_over(span(50, 270))) == [(180, 181), (190, 190), (200, 200)]
   expect curtain.history.shadows.size == 36
 }
 
 test "a side beam that's dazzled at power-on is blind until it first reads clear"
-    with Rig = one_box([
-      Event { at: 0.0, action: :beams(:side, 50, 50, :dazzled) },
-      Event { at: 57.0, action: :beams(:side, 50, 50, :shaded) },
+    with Rig = one_box(30.0, [
+      at(0.0, :beams(:side, 50, 50, :dazzled)),
+      at(57.0, :beams(:side, 50, 50, :shaded)),
     ]) {
   var curtain = Curtain(:side), odometer = start_odometer()
   curtain.run_to(85, edit odometer)
-  expect pairs(curtain.blind_over(Span { first: -14, last: 30 })) == [(50, 50)]
+  expect pairs(curtain.blind_over(span(-14, 30))) == [(50, 50)]
 }
 
 test "a beam that lost track is blind for as long as that's remembered"
-    with Rig = one_box([
-      Event { at: 20.0, action: :beams(:top, 9, 9, :dazzled) },
-      Event { at: 50.0, action: :beams(:top, 9, 9, :shaded) },
+    with Rig = one_box(30.0, [
+      at(20.0, :beams(:top, 9, 9, :dazzled)),
+      at(50.0, :beams(:top, 9, 9, :shaded)),
     ]) {
   var curtain = Curtain(:top), odometer = start_odometer()
   curtain.run_to(160, edit odometer)
   curtain.forget_before(90)
-  expect pairs(curtain.blind_over(Span { first: 90, last: 270 })) == [(9, 9)]
-  expect pairs(curtain.blind_over(Span { first: 120, last: 270 })).is_empty()
+  expect pairs(curtain.blind_over(span(90, 270))) == [(9, 9)]
+  expect pairs(curtain.blind_over(span(120, 270))).is_empty()
 }
 
 test "beams that go unread for over 20 mm were out, though they never read anything but clear"
-    with Rig = one_box() {
+    with Rig = one_box(30.0) {
   var curtain = Curtain(:top), odometer = start_odometer()
   curtain.run_to(3, edit odometer)
   expect curtain.ever_out.is_empty()
@@ -92,7 +84,7 @@ fn missing(set: Ticks) -> List<Int> {
   List.filled_by(16, step => 5 + 10 * step).filter(mm => not set.has(mm * ticks_per_mm))
 }
 
-test "a clear beam counts as clear until it's read again" with Rig = one_box() {
+test "a clear beam counts as clear until it's read again" with Rig = one_box(30.0) {
   var curtain = Curtain(:top), odometer = start_odometer()
   curtain.run_to(40, edit odometer)
   while odometer.ticks < 46 * ticks_per_mm { curtain.scan(0, edit odometer) }
@@ -100,14 +92,14 @@ test "a clear beam counts as clear until it's read again" with Rig = one_box() {
 }
 
 test "a beam doesn't read clear where it's shaded, dead or dazzled, however briefly"
-    with Rig = one_box([
-      Event { at: 20.0, action: :beams(:top, 1, 1, :dazzled) },
-      Event { at: 30.0, action: :beams(:top, 1, 1, :shaded) },
-      Event { at: 20.0, action: :beams(:top, 2, 2, :dim) },
-      Event { at: 50.0, action: :beams(:top, 2, 2, :revived) },
-      Event { at: 140.0, action: :beams(:top, 3, 3, :dead) },
-      Event { at: 60.0, action: :beams(:top, 190, 190, :dazzled) },
-      Event { at: 70.0, action: :beams(:top, 190, 190, :shaded) },
+    with Rig = one_box(30.0, [
+      at(20.0, :beams(:top, 1, 1, :dazzled)),
+      at(30.0, :beams(:top, 1, 1, :shaded)),
+      at(20.0, :beams(:top, 2, 2, :dim)),
+      at(50.0, :beams(:top, 2, 2, :revived)),
+      at(140.0, :beams(:top, 3, 3, :dead)),
+      at(60.0, :beams(:top, 190, 190, :dazzled)),
+      at(70.0, :beams(:top, 190, 190, :shaded)),
     ]) {
   var curtain = Curtain(:top), odometer = start_odometer()
   curtain.run_to(160, edit odometer)

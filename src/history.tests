@@ -1,4 +1,4 @@
-fn span(first: Int, last: Int) -> Span { Span { first, last } }
+import ./fixtures { span }
 
 fn History.add_shadow(edit self, first: Int, last: Int) {
   @add(5, Stretch { span: span(first - 1, last + 1), shadow: span(first, last) })

@@ -1,11 +1,6 @@
+import ./fixtures { at, box, one_box }
 import ./pulse { Odometer, Reading }
-import ./scene { Parcel, Part }
-
-// A box that covers 10 to 110 mm of the belt, top beams 172 to 211, and side beams 0 to 14.
-fn one_box(events: [Event] = []) -> Simulator {
-  box = Part { length: 100.0, width: 80.0, height: 30.0 }
-  Simulator(Scene { parcels: [Parcel { parts: [box], front: 10.0 }], events })
-}
+import ./scene { Parcel }
 
 // Runs the belt to a place, and reads some beams there.
 fn read_at(mm: Int, frame: Frame, beams: [Int]) -> List<Reading> {
@@ -14,7 +9,7 @@ fn read_at(mm: Int, frame: Frame, beams: [Int]) -> List<Reading> {
   beams.map(beam => pulse.fire(frame, beam, edit odometer))
 }
 
-test "a box shades the top frame, and then the side frame" with Rig = one_box() {
+test "a box shades the top frame, and then the side frame" with Rig = one_box(10.0) {
   expect read_at(9, :top, [190]) == [:clear]
   expect read_at(11, :top, [171, 172, 211, 212]) == [:clear, :dark, :dark, :clear]
   expect read_at(69, :side, [0]) == [:clear]
@@ -26,30 +21,29 @@ test "a box shades the top frame, and then the side frame" with Rig = one_box() 
 }
 
 test "beams can be dead, dim or dazzled"
-    with Rig = one_box([
-      Event { at: 0.0, action: :beams(:top, 1, 1, :dead) },
-      Event { at: 0.0, action: :beams(:top, 2, 2, :dim) },
-      Event { at: 0.0, action: :beams(:top, 3, 3, :dazzled) },
-      Event { at: 5.0, action: :beams(:top, 3, 3, :shaded) },
+    with Rig = one_box(10.0, [
+      at(0.0, :beams(:top, 1, 1, :dead)),
+      at(0.0, :beams(:top, 2, 2, :dim)),
+      at(0.0, :beams(:top, 3, 3, :dazzled)),
+      at(5.0, :beams(:top, 3, 3, :shaded)),
     ]) {
   expect read_at(1, :top, [1, 2, 3, 4]) == [:dark, :unsure, :unsure, :clear]
   expect read_at(6, :top, [3]) == [:clear]
 }
 
 test "dead and dim beams can be revived, and a dazzled one stays dazzled"
-    with Rig = one_box([
-      Event { at: 0.0, action: :beams(:top, 1, 1, :dead) },
-      Event { at: 0.0, action: :beams(:top, 2, 2, :dim) },
-      Event { at: 0.0, action: :beams(:top, 3, 3, :dazzled) },
-      Event { at: 0.0, action: :beams(:top, 5, 5, :dead) },
-      Event { at: 5.0, action: :beams(:top, 1, 4, :revived) },
+    with Rig = one_box(10.0, [
+      at(0.0, :beams(:top, 1, 1, :dead)),
+      at(0.0, :beams(:top, 2, 2, :dim)),
+      at(0.0, :beams(:top, 3, 3, :dazzled)),
+      at(0.0, :beams(:top, 5, 5, :dead)),
+      at(5.0, :beams(:top, 1, 4, :revived)),
     ]) {
   expect read_at(4, :top, [1, 2, 3, 4, 5]) == [:dark, :unsure, :unsure, :clear, :dark]
   expect read_at(6, :top, [1, 2, 3, 4, 5]) == [:clear, :clear, :unsure, :clear, :dark]
 }
 
-test "the encoder stands still during a stop"
-    with Rig = one_box([Event { at: 0.0, action: :stop(30ms) }]) {
+test "the encoder stands still during a stop" with Rig = one_box(10.0, [at(0.0, :stop(30ms))]) {
   for _ in 0..10_000 { _ = Rig.sample(:top, 0, false) }
   expect Rig.encoder() == first_count
   for _ in 0..10_000 { _ = Rig.sample(:top, 0, false) }
@@ -57,7 +51,7 @@ test "the encoder stands still during a stop"
 }
 
 test "a turned parcel starts at its front corner" {
-  parcel = Parcel { parts: [Part { length: 400.0, width: 300.0, height: 9.0 }], front: 50.0 }
+  parcel = box(400.0, 300.0, 9.0, front: 50.0)
   expect parcel.back() == 450.0
   expect (Parcel { ..parcel, turn: 90.0 }.back() - 350.0).abs() < 1e-9
   expect (Parcel { ..parcel, turn: -36.8699 }.back() - 550.0).abs() < 1e-3
@@ -71,13 +65,10 @@ fn load_at(mm: Int) -> Int {
 
 // Boxes that are 100 mm long and 300 mm apart, from 10 mm on.
 fn boxes(weights: [Int], events: [Event] = []) -> Simulator {
-  box = Part { length: 100.0, width: 80.0, height: 30.0 }
-  parcels = List.filled_by(weights.size, at => Parcel {
-    parts: [box],
-    front: 10.0 + 400.0 * F64(at),
-    grams: weights[at],
-  })
-
+  parcels = List.filled_by(
+    weights.size,
+    index => box(100.0, 80.0, 30.0, front: 10.0 + 400.0 * F64(index), grams: weights[index]),
+  )
   Simulator(Scene { parcels, events })
 }
 
@@ -94,9 +85,6 @@ test "the scale reads from 10 to 30,000 g" {
 }
 
 test "a dead scale reads 0 until it's revived"
-    with Rig = boxes(
-      [700],
-      [Event { at: 400.0, action: :scale(false) }, Event { at: 500.0, action: :scale(true) }],
-    ) {
+    with Rig = boxes([700], [at(400.0, :scale(false)), at(500.0, :scale(true))]) {
   expect [399, 401, 499, 501].map(mm => load_at(mm)) == [700, 0, 0, 700]
 }

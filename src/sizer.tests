@@ -1,42 +1,9 @@
 import random
+import ./fixtures { Played, at, box, measure, play, play_unrefused }
 import ./odd_parcels { draw }
-import ./scene { Action, Event, Parcel, Part, Scene }
+import ./scene { Event, Parcel, Part, Scene }
 import ./simulator { Simulator }
 import ./size { Bounds }
-
-data Played { scans: List<Scan>, refusals: List<Refusal>, unwatched: List<Run> }
-
-fn play_all(parcels: [Parcel], events: [Event] = []) -> Played {
-  var scans = List<Scan>(), refusals = List<Refusal>()
-  var simulator = Simulator(Scene { parcels, events })
-  with Rig = edit simulator {
-    unwatched = run(false, finding => match finding {
-      :measured(scan) => scans.push(scan)
-      :refused(reason) => refusals.push(reason)
-    })
-
-    Played { scans, refusals, unwatched }
-  }
-}
-
-// Plays a scene in which nothing may be refused.
-fn play(parcels: [Parcel], events: [Event] = []) -> (List<Scan>, List<Run>) {
-  Played { scans, refusals, unwatched } = play_all(parcels, events)
-  expect refusals == []
-  (scans, unwatched)
-}
-
-fn measure(parcel: Parcel, events: [Event] = []) -> Measurement {
-  scans = play([parcel], events).0
-  expect scans.size == 1
-  scans[0].measurement
-}
-
-fn box(length: F64, width: F64, height: F64, turn: F64 = 0.0, front: F64 = 50.0) -> Parcel {
-  Parcel { parts: [Part { length, width, height }], front, turn }
-}
-
-fn at(mm: F64, action: Action) -> Event { Event { at: mm, action } }
 
 fn Bounds.holds(self, mm: F64) -> Bool {
   F64(@low) <= mm and (@high is not some(high) or mm <= F64(high))
@@ -72,7 +39,7 @@ test "room light changes nothing" {
 }
 
 test "dead beams on an empty belt aren't a parcel" {
-  (scans, unwatched) = play(
+  Played { scans, unwatched, .. } = play_unrefused(
     [],
     [
       at(0.0, :speed(1000)),
@@ -86,17 +53,20 @@ test "dead beams on an empty belt aren't a parcel" {
 
 test "seven blind beams in a row get a warning, even if they come back, and six don't" {
   last = each(105, 106)
-  unwatched = play(
+  unwatched = play_unrefused(
     [],
     [at(30.0, :beams(:top, 100, last, :dazzled)), at(60.0, :beams(:top, 100, last, :shaded))],
-  ).1
+  ).unwatched
   expect unwatched.map(out => (Int(out.first), Int(out.last)))
     == if last == 106 { [(100, 106)] + List<(Int, Int)>() } else { [] }
 }
 
 test "a beam that dies under a parcel neither lengthens it nor joins it to the next" {
   parcels = [box(200.0, 120.0, 75.0), box(150.0, 100.0, 40.0, front: 400.0)]
-  scans = play(parcels, [at(100.0, :beams(:top, 190, 191, :dead)), at(600.0, :speed(1000))]).0
+  scans = play_unrefused(parcels, [
+    at(100.0, :beams(:top, 190, 191, :dead)),
+    at(600.0, :speed(1000)),
+  ]).scans
   expect scans.size == 2
   expect scans[0].measurement.holds(200.0, 120.0, 75.0) and scans[0].measurement.spread() <= 20
   expect scans[1].measurement.holds(150.0, 100.0, 40.0) and scans[1].measurement.spread() <= 20
@@ -129,11 +99,11 @@ test "a tall part that the top frame missed isn't ruled out" {
 }
 
 test "parcels 70 mm apart are measured apart" {
-  scans = play([
+  scans = play_unrefused([
     box(100.0, 80.0, 300.0),
     box(60.0, 50.0, 2.0, front: 220.0),
     box(90.0, 90.0, 200.0, front: 350.0),
-  ]).0
+  ]).scans
   expect scans.size == 3 and scans.all(scan => scan.measurement.spread() <= 14)
   expect scans[0].measurement.holds(100.0, 80.0, 300.0)
   expect scans[1].measurement.holds(60.0, 50.0, 2.0)
@@ -141,14 +111,14 @@ test "parcels 70 mm apart are measured apart" {
 }
 
 test "a shadow within 60 mm is waited for, however long it is, and refused with the first" {
-  played = play_all([box(100.0, 80.0, 30.0), box(300.0, 80.0, 50.0, front: each(160.0, 205.0))])
+  played = play([box(100.0, 80.0, 30.0), box(300.0, 80.0, 50.0, front: each(160.0, 205.0))])
   expect played.scans.is_empty() and played.refusals == [:several_parcels]
 }
 
 test "parcels that touch, or overlap along the belt, are measured as one" {
   beside = Parcel { ..box(300.0, 80.0, 50.0, front: 149.0), shift: 200.0 }
   next = each(box(300.0, 80.0, 50.0, front: 150.0), beside)
-  scans = play([box(100.0, 80.0, 30.0), next]).0
+  scans = play_unrefused([box(100.0, 80.0, 30.0), next]).scans
   expect scans.size == 1 and scans[0].measurement.height.holds(50.0)
 }
 
@@ -172,14 +142,13 @@ test "sun that blinds every beam doesn't cut a parcel in two, or join two with b
   expect measure(box(300.0, 30.0, 30.0, turn: 45.0), glare).largest() is none
 
   parcels = [box(90.0, 80.0, 30.0), box(100.0, 80.0, 30.0, front: 185.0)]
-  expect play_all(parcels, glare).refusals == [:several_parcels]
+  expect play(parcels, glare).refusals == [:several_parcels]
 }
 
 test "20 mm of empty belt is seen past any number of dead beams" {
   parcels = [box(100.0, 80.0, 30.0), box(100.0, 80.0, 30.0, front: 170.0)]
   (first, last) = each((0, 100), (180, 200))
-  expect play_all(parcels, [at(0.0, :beams(:top, first, last, :dead))]).refusals
-    == [:several_parcels]
+  expect play(parcels, [at(0.0, :beams(:top, first, last, :dead))]).refusals == [:several_parcels]
 }
 
 // The idle belt is forgotten every 10 mm, so the fronts try each millimeter of that.
@@ -195,7 +164,8 @@ test "the record reaches back to a parcel that arrives after nearly 20 mm went u
 
 test "a belt that outruns the scan gives no upper bound" {
   speed = each(2800, 5000)
-  (scans, unwatched) = play([box(400.0, 300.0, 75.0, turn: 20.0)], [at(0.0, :speed(speed))])
+  Played { scans, unwatched, .. } =
+    play_unrefused([box(400.0, 300.0, 75.0, turn: 20.0)], [at(0.0, :speed(speed))])
   expect not unwatched.is_empty() and (scans.size > 0) == (speed == 2800)
   expect scans.all(scan => scan.measurement.largest() is none)
 }
@@ -215,7 +185,7 @@ fn check_random_parcel(seed: Int) {
   parcel = odd_parcels.random_parcel(edit rng, front: draw(edit rng, 50.0, 60.0))
   events = [at(0.0, :speed(rng.between(300, 1200)))]
     + odd_parcels.random_trouble(edit rng, rng.below(12), 30.0, parcel.back() + 80.0)
-  (scans, unwatched) = play([parcel], events)
+  Played { scans, unwatched, .. } = play_unrefused([parcel], events)
   for scan in scans { expect scan.fits(parcel) }
 
   if odd_parcels.is_mild(events, top_speed: safe_speed) {
@@ -233,7 +203,7 @@ test "whatever goes wrong, an odd parcel's true size is within its bounds" {
 }
 
 // Parcels 60 to 100 mm apart. Besides the trouble anywhere, some is aimed at the gaps.
-fn random_line(edit rng: random.Rng) -> Scene {
+fn random_close_line(edit rng: random.Rng) -> Scene {
   var parcels = List<Parcel>(), events = [at(0.0, :speed(rng.between(300, 1100)))] + List<Event>()
   var front = draw(edit rng, 50.0, 60.0)
   for _ in 0..rng.between(3, 5) {
@@ -281,10 +251,10 @@ fn Scan.names_blind_beams(self, parcel: Parcel, events: [Event]) -> Bool {
 }
 
 // Returns whether the line was mild, so that every parcel had to be measured.
-fn check_random_line(seed: Int) -> Bool {
+fn check_random_close_line(seed: Int) -> Bool {
   var rng = random.new(seed)
-  Scene { parcels, events } = random_line(edit rng)
-  (scans, unwatched) = play(parcels, events)
+  Scene { parcels, events } = random_close_line(edit rng)
+  Played { scans, unwatched, .. } = play_unrefused(parcels, events)
   expect fit_in_order(scans, parcels)
   if unwatched.is_empty() {
     expect scans.size == parcels.size
@@ -307,7 +277,7 @@ fn check_random_line(seed: Int) -> Bool {
 test "whatever goes wrong, each parcel in a close line is within its own bounds" {
   set_time_limit(300s)
   var mild = 0
-  for seed in 0..100 { mild += Int(check_random_line(seed)) }
+  for seed in 0..100 { mild += Int(check_random_close_line(seed)) }
   expect mild >= 15  // About a fifth are, and the checks on those are the strictest.
 }
 
@@ -341,7 +311,7 @@ test "however close together parcels are, each size that's given is that of one 
     if not odd_parcels.is_mild(events, top_speed: safe_speed) { continue }
 
     mild += 1
-    Played { scans, refusals, .. } = play_all(parcels, events)
+    Played { scans, refusals, .. } = play(parcels, events)
     expect fit_in_order(scans, parcels)
     expect refusals
       == if scans.size < parcels.size { [Refusal.several_parcels] + List<Refusal>() } else { [] }
@@ -391,7 +361,7 @@ test "sun on a few beams hides no gap, whatever else fails, unless a whole neck 
       events.push(at(flash + draw(edit rng, 1.0, 15.0), :beams(:top, 0, 383, :shaded)))
     }
 
-    expect play_all(parcels, events).refusals == [:several_parcels]
+    expect play(parcels, events).refusals == [:several_parcels]
   }
 }
 
@@ -404,7 +374,7 @@ test "one dazzled beam beside six dead ones hides no gap, even if every beam is 
     at(190.0, :beams(:top, 192, 192, :dazzled)),
     at(215.0, :beams(:top, 192, 192, :shaded)),
   ]
-  expect play_all(parcels, events).refusals == [:several_parcels]
+  expect play(parcels, events).refusals == [:several_parcels]
 }
 
 // The neck is from 110 to 130 mm, on top beams 185 to 199.
@@ -477,10 +447,10 @@ fn random_fault(edit rng: random.Rng, parcels: [Parcel]) -> Fault {
 
 fn check_loose_contact(seed: Int) {
   var rng = random.new(seed)
-  parcels = copy random_line(edit rng).parcels[..rng.below(3)]
+  parcels = copy random_close_line(edit rng).parcels[..rng.below(3)]
   fault = random_fault(edit rng, parcels)
   events = [at(0.0, :speed(rng.between(400, safe_speed)))] + fault.events()
-  Played { scans, refusals, .. } = play_all(parcels, events)
+  Played { scans, refusals, .. } = play(parcels, events)
   expect fit_in_order(scans, parcels)
 
   // The right beam is blamed, and only for parcels that it comes near.
@@ -530,7 +500,7 @@ test "a changing light hides no loose contact that's seen, and makes up none" {
     fault = Fault { frame, beam, from, to: from + draw(edit rng, 1.0, 12.0) }
     speed = rng.choice([400, 1000, 1600, safe_speed]) else panic("there are choices")
     events = [at(0.0, :speed(speed))] + fault.events() + flashing_lamp(edit rng, 25.0, 180.0)
-    Played { scans, refusals, .. } = play_all([parcel], events)
+    Played { scans, refusals, .. } = play([parcel], events)
     if refusals.is_empty() {
       expect scans.size == 1 and scans[0].fits(parcel)
     } else {
@@ -546,12 +516,12 @@ test "a changing light gets no sound parcel refused" {
   set_time_limit(120s)
   for seed in 0..60 {
     var rng = random.new(seed)
-    parcels = random_line(edit rng).parcels
+    parcels = random_close_line(edit rng).parcels
     back = parcels[parcels.size - 1].back()
     var events =
       [at(0.0, :speed(rng.between(1000, safe_speed)))] + flashing_lamp(edit rng, 30.0, back + 60.0)
     if rng.chance(0.5) { events += comb_of_dying_beams(edit rng, 30.0) }
-    scans = play(parcels, events).0
+    scans = play_unrefused(parcels, events).scans
     expect scans.size == parcels.size
     for index, scan in scans { expect scan.fits(parcels[index]) }
   }
@@ -581,7 +551,7 @@ test "a side beam that's loose anywhere between two parcels is blamed or changes
       at(front, :beams(:top, 192, 192, :shaded)),
     ]
     Played { scans, refusals, .. } =
-      play_all(parcels, [at(0.0, :speed(speed))] + fault.events() + glint)
+      play(parcels, [at(0.0, :speed(speed))] + fault.events() + glint)
     expect scans.size + refusals.size == 2
     expect scans.all(scan => scan.fits(parcels[0]) and scan.measurement.height.spread() <= 14)
     expect refusals.all(reason => reason == :loose_contact(:side, fault.beam))
@@ -597,7 +567,7 @@ fn loose(frame: rig.Frame, beam: rig.Beam, from: F64, to: F64) -> List<Event> {
 
 // The box covers 50 to 250 mm of the belt, top beams 162 to 221, and side beams 0 to 37.
 fn refusals_of_box(events: [Event]) -> List<Refusal> {
-  play_all([box(200.0, 120.0, 75.0)], events).refusals
+  play([box(200.0, 120.0, 75.0)], events).refusals
 }
 
 test "a shadow is suspect if it's alone throughout, or for more than 10 mm in all" {
@@ -625,7 +595,7 @@ test "of several loose contacts, the lowest is named, top before side" {
   )
   expect refusals_of_box(top + side) == [:loose_contact(:top, 280)]
   expect refusals_of_box(side) == [:loose_contact(:side, 70)]
-  expect play_all([], top + side + loose(:top, 310, 80.0, 210.0)).refusals == [:no_parcel(280)]
+  expect play([], top + side + loose(:top, 310, 80.0, 210.0)).refusals == [:no_parcel(280)]
 }
 
 test "a corner isn't suspect because the beam inside it was dazzled as it passed" {
@@ -662,7 +632,7 @@ test "however many edges there are to follow, no working beam is left unread" {
   // With the last two seeds, there's no time for one frame to wait while the other sweeps.
   for seed in List.filled_by(60, seed => seed) + [398, 499] {
     var rng = random.new(seed)
-    parcels = random_line(edit rng).parcels
+    parcels = random_close_line(edit rng).parcels
     back = parcels[parcels.size - 1].back()
     var events = [at(0.0, :speed(safe_speed))] + List<Event>()
     for _ in 0..rng.below(6) {
@@ -674,7 +644,7 @@ test "however many edges there are to follow, no working beam is left unread" {
       events += comb_of_dying_beams(edit rng, place)
     }
 
-    (scans, unwatched) = play(parcels, events)
+    Played { scans, unwatched, .. } = play_unrefused(parcels, events)
     expect scans.size == parcels.size and unwatched.is_empty()
     for index, scan in scans {
       expect scan.fits(parcels[index]) and scan.names_blind_beams(parcels[index], events)
@@ -693,14 +663,14 @@ test "a corner isn't suspect because the beam inside it went unread as it passed
       25,
       index => box(40.0, 40.0, 30.0, draw(edit rng, 30.0, 60.0), 50.0 + 120.0 * F64(index)),
     )
-    expect play(parcels, [at(0.0, :speed(speed))] + dying).0.size == parcels.size
+    expect play_unrefused(parcels, [at(0.0, :speed(speed))] + dying).scans.size == parcels.size
   }
 }
 
 test "tall parcels that outrun the scan lose nothing but their upper bounds" {
   parcels = [box(240.0, 700.0, 750.0), box(260.0, 700.0, 750.0, front: 350.0)]
   speed = each(700, 1100, safe_speed, 2700)
-  (scans, unwatched) = play(parcels, [at(0.0, :speed(speed))])
+  Played { scans, unwatched, .. } = play_unrefused(parcels, [at(0.0, :speed(speed))])
   expect scans.size == 2 and scans[0].fits(parcels[0]) and scans[1].fits(parcels[1])
   expect scans.all(scan => scan.measurement.largest() is not none) == (speed <= safe_speed)
   expect unwatched.is_empty() == (speed <= safe_speed)
@@ -741,7 +711,7 @@ test "the scan keeps up with a fast belt, as full sweeps do" {
   parcel = box(300.0, 200.0, 100.0, turn: 20.0)
   expect measure_by_full_sweeps(parcel, fast).largest() is not none
 
-  (scans, unwatched) = play([parcel], fast)
+  Played { scans, unwatched, .. } = play_unrefused([parcel], fast)
   expect scans.size == 1 and unwatched.is_empty()
   expect scans[0].fits(parcel) and scans[0].measurement.largest() is not none
 }

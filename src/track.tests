@@ -1,3 +1,5 @@
+import ./fixtures { span }
+
 // Gives a beam that was clear at tick 0 these readings, and returns the stretches that it reports.
 fn replay(readings: [(Reading, Int)]) -> List<Stretch> {
   var track = Track(0), stretches = List<Stretch>()
@@ -8,8 +10,6 @@ fn replay(readings: [(Reading, Int)]) -> List<Stretch> {
 
   stretches
 }
-
-fn span(first: Int, last: Int) -> Span { Span { first, last } }
 
 fn dark_until(last: Int) -> List<(Reading, Int)> {
   List.filled_by(last, index => (Reading.dark, index + 1))

@@ -1,53 +1,47 @@
 // Plays whole scenes with the scale in use, and compares each weight with the scene's own.
 import random { Rng }
+import ./fixtures { at, box, play }
 import ./odd_parcels { draw }
-import ./rig { Beam, Rig, ticks_per_mm }
-import ./scene { Action, Event, Parcel, Part, Scene }
-import ./simulator { Simulator }
+import ./rig { Beam, ticks_per_mm }
+import ./scene { Event, Parcel }
 import ./size { Bounds }
 import ./sizer { Finding, Scan }
 import ./weighing { Weight }
 
-fn findings(played: Scene, weighs: Bool = true) -> List<Finding> {
-  var found = List<Finding>()
-  with Rig = Simulator(played) { _ = sizer.run(weighs, finding => found.push(finding)) }
-  found
-}
-
-fn scans_in(found: [Finding]) -> List<Scan> {
-  found.filter_map(finding => if finding is :measured(scan) { scan } else { none })
-}
-
 fn weights(parcels: [Parcel], events: [Event] = []) -> List<Weight> {
-  scans_in(findings(Scene { parcels, events })).filter_map(scan => scan.weight)
-}
-
-fn at(mm: F64, action: Action) -> Event { Event { at: mm, action } }
-
-fn box(length: F64, front: F64, grams: Int) -> Parcel {
-  Parcel { parts: [Part { length, width: 30.0, height: 30.0 }], front, grams }
+  play(parcels, events, weighs: true).scans.filter_map(scan => scan.weight)
 }
 
 fn weighed(low: Size) -> Weight { :weighed(Bounds { low, high: low + 10 }) }
 
 test "650 mm around the shortest parcel is enough, and the longest has 40 mm to spare at each end" {
-  parcels = [box(1120.0, 50.0, 100), box(30.0, 1820.0, 200), box(30.0, 2500.0, 300)]
+  parcels = [
+    box(1120.0, 30.0, 30.0, front: 50.0, grams: 100),
+    box(30.0, 30.0, 30.0, front: 1820.0, grams: 200),
+    box(30.0, 30.0, 30.0, front: 2500.0, grams: 300),
+  ]
   expect weights(parcels, [at(0.0, :speed(each(400, 1300, 2000)))])
     == [weighed(100), weighed(200), weighed(300)]
 }
 
 test "what has to fit is the belt that a parcel takes up, and it needs an upper bound" {
-  long = box(1250.0, 50.0, 900)
+  long = box(1250.0, 30.0, 30.0, front: 50.0, grams: 900)
   expect weights([long]) == [:unweighed(:may_not_fit)]
   expect weights([Parcel { ..long, turn: 25.0 }]) == [weighed(900)]
 
-  at_the_edge = Parcel { ..box(100.0, 50.0, 900), shift: 369.0 }
+  at_the_edge = Parcel { ..box(100.0, 30.0, 30.0, front: 50.0, grams: 900), shift: 369.0 }
   expect weights([at_the_edge]) == [:unweighed(:may_not_fit)]
 }
 
 // The parcel is 60 mm behind the first, so it's alone only once the platform reaches past 1,330 mm.
 fn second_weight(events: [Event]) -> Weight {
-  weights([box(80.0, 50.0, 100), box(100.0, 190.0, 200)], [at(0.0, :speed(1000))] + events)[1]
+  weights(
+    [
+      box(80.0, 30.0, 30.0, front: 50.0, grams: 100),
+      box(100.0, 30.0, 30.0, front: 190.0, grams: 200),
+    ],
+    [at(0.0, :speed(1000))] + events,
+  )[1]
 }
 
 test "beams that go dark behind a parcel are waited for, to see whether they're just dead" {
@@ -69,7 +63,10 @@ test "a moment's life in the scale is enough, but only while the parcel is alone
 }
 
 test "the belt from before power-on is empty, even if beams go blind soon after" {
-  expect weights([box(100.0, 50.0, 200)], [at(230.0, :beams(:top, 20, 60, :dim))]) == [weighed(200)]
+  expect weights(
+    [box(100.0, 30.0, 30.0, front: 50.0, grams: 200)],
+    [at(230.0, :beams(:top, 20, 60, :dim))],
+  ) == [weighed(200)]
 }
 
 // The beams are all blind for it, since they hadn't been read yet.
@@ -84,11 +81,11 @@ fn random_grams(edit rng: Rng) -> Int {
 }
 
 // Parcels from 60 mm to over a platform apart, some of them nearly as long as the platform.
-fn random_line(edit rng: Rng) -> List<Parcel> {
+fn random_parcels_to_weigh(edit rng: Rng) -> List<Parcel> {
   var parcels = List<Parcel>(), front = 50.0
   for _ in 0..rng.between(2, 5) {
     shape = if rng.chance(0.15) {
-      box(draw(edit rng, 1000.0, 1300.0), front, 1)
+      box(draw(edit rng, 1000.0, 1300.0), 30.0, 30.0, front: front)
     } else {
       odd_parcels.random_parcel(edit rng, front)
     }
@@ -127,7 +124,7 @@ test "whatever goes wrong, each true weight is within its bounds, and weighing c
   var count = 0
   for seed in 0..40 {
     var rng = random.new(seed)
-    parcels = random_line(edit rng)
+    parcels = random_parcels_to_weigh(edit rng)
     end = parcels[parcels.size - 1].back() + 1400.0
     var events = [at(0.0, :speed(rng.between(900, 2000)))]
       + odd_parcels.random_trouble(edit rng, rng.below(12), 30.0, end)
@@ -135,16 +132,18 @@ test "whatever goes wrong, each true weight is within its bounds, and weighing c
       events.push(at(draw(edit rng, 0.0, end), :scale(rng.chance(0.6))))
     }
 
-    found = findings(Scene { parcels, events })
-    count += expect_true_weights(scans_in(found), parcels)
-    expect found.map(finding => without_weight(finding))
-      == findings(Scene { parcels, events }, weighs: false)
+    played = play(parcels, events, weighs: true)
+    count += expect_true_weights(played.scans, parcels)
+    expect played.findings.map(finding => without_weight(finding))
+      == play(parcels, events, weighs: false).findings
   }
 
   expect count >= 40
 }
 
-// The ticket's rule, worked out from the scene, if every end could be `doubt` mm further out.
+// A parcel is weighed if it's ever wholly on the platform, from 200 to 1,400 mm past the top frame,
+// with no neighbor on it. This works that out from the scene, if every end could be `doubt` mm
+// further out.
 fn plain_weight(parcels: [Parcel], index: Size, doubt: F64) -> Weight {
   parcel = parcels[index]
   var from = parcel.back() + doubt + 200.0, to = parcel.front - doubt + 1400.0
@@ -162,7 +161,7 @@ test "with a few beams dead, each parcel gets what the rule gives it with 0 to 4
   set_time_limit(300s)
   for seed in 0..60 {
     var rng = random.new(seed)
-    parcels = random_line(edit rng)
+    parcels = random_parcels_to_weigh(edit rng)
     var events = [at(0.0, :speed(rng.between(900, 2000)))] + List<Event>()
     for _ in 0..rng.below(4) {
       first = 20 + 8 * rng.below(40)
@@ -170,7 +169,7 @@ test "with a few beams dead, each parcel gets what the rule gives it with 0 to 4
       events.push(at(place, :beams(:top, first, first + rng.below(6), :dead)))
     }
 
-    scans = scans_in(findings(Scene { parcels, events }))
+    scans = play(parcels, events, weighs: true).scans
     expect scans.size == parcels.size
     for index, scan in scans {
       expect [0.0, 20.0, 40.0].any(doubt => scan.weight == plain_weight(parcels, index, doubt))
@@ -185,15 +184,17 @@ test "a neighbor that's hidden under blind beams never adds to a weight" {
   var count = 0
   for seed in 0..60 {
     var rng = random.new(seed)
-    hidden = Parcel { ..box(30.0, 50.0, 100_000), turn: draw(edit rng, 0.0, 90.0), shift: -300.0 }
-    parcels = [hidden, box(100.0, hidden.back() + draw(edit rng, 60.0, 150.0), 200)]
+    heavy = box(30.0, 30.0, 30.0, turn: draw(edit rng, 0.0, 90.0), grams: 100_000)
+    hidden = Parcel { ..heavy, shift: -300.0 }
+    front = hidden.back() + draw(edit rng, 60.0, 150.0)
+    parcels = [hidden, box(100.0, 30.0, 30.0, front: front, grams: 200)]
     (first, last): (Beam, Beam) = (rng.between(20, 38), rng.between(45, 60))
     events = [
       at(0.0, :speed(rng.between(900, 2000))),
       at(draw(edit rng, 25.0, 65.0), :beams(:top, first, last, :dazzled)),
       at(hidden.back() + draw(edit rng, -15.0, 5.0), :beams(:top, first, last, :shaded)),
     ]
-    count += expect_true_weights(scans_in(findings(Scene { parcels, events })), parcels)
+    count += expect_true_weights(play(parcels, events, weighs: true).scans, parcels)
   }
 
   expect count >= 50

@@ -1,4 +1,4 @@
-fn span(first: Int, last: Int) -> Span { Span { first, last } }
+import ./fixtures { span }
 
 // It's wholly on the platform from tick 5,800 to tick 7,798.
 const parcel = Span { first: 5000, last: 5400 }
