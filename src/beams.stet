@@ -28,6 +28,13 @@ pub fn Beams.set(edit self, beam: Beam, is_member: Bool) {
 
 // Removes and returns the lowest beam.
 pub fn Beams.pop(edit self) -> Beam? {
+  claim if result is some(lowest) { (old self).has(lowest) }
+  claim every beam: Beam {
+    if (old self).has(beam) { result is some(lowest) and lowest <= beam }
+  }
+
+  claim every beam: Beam { @has(beam) == ((old self).has(beam) and result != beam) }
+
   for index, edit word in @words {
     if word != 0 {
       bit = word.trailing_zeros()
@@ -60,8 +67,9 @@ inline fn Beams.smeared(self, step: Int) -> Beams {
   wider
 }
 
-// How far `near` looks. It's the sum of the steps in `spread`.
-pub const reach = 7
+// How far `near` looks. It's the sum of the steps in `spread`. This only tunes the scan: what's too
+// many beams in a row is decided in hiding.stet.
+const reach = 7
 
 fn Beams.spread(self) -> Beams { @smeared(1).smeared(2).smeared(4) }
 
@@ -80,9 +88,45 @@ pub fn near(one: Beams, other: Beams) -> Beams {
 // A run of neighboring beams, with both ends included.
 pub data Run { first: Beam, last: Beam }
 
+pub fn Run.size(self) -> Int { @last - @first + 1 }
+
+// Whether all of a run's beams are members, and the two beside it aren't.
+spec fn Beams.has_whole(self, run: Run) -> Bool {
+  run.first <= run.last
+    and (every beam: Beam {
+      if run.first <= beam <= run.last { @has(beam) }
+    })
+    and (run.first == 0 or not @has(run.first - 1))
+    and (run.last == 383 or not @has(run.last + 1))
+}
+
 pub fn Beams.runs(self) -> List<Run> {
+  claim every run in result { @has_whole(run) }
+  claim every beam: Beam {
+    if @has(beam) {
+      any run in result { run.first <= beam <= run.last }
+    }
+  }
+
   var runs = List<Run>(), left = copy self
-  while left.pop() is some(beam) {
+  loop {
+    invariant every beam: Beam {
+      @has(beam) == (left.has(beam) or any run in runs { run.first <= beam <= run.last })
+    }
+
+    // Only the last run can still grow.
+    invariant every at, run in runs {
+      run.first <= run.last
+        and (every beam: Beam {
+          if left.has(beam) { run.last < beam }
+        })
+        and (run.first == 0 or not @has(run.first - 1))
+        and (run.last == 383
+          or not @has(run.last + 1)
+          or (at == runs.size - 1 and left.has(run.last + 1)))
+    }
+
+    beam = left.pop() else break
     if edit runs.last() is some(run) and run.last + 1 == beam {
       run.last = beam
     } else {

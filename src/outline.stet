@@ -4,20 +4,14 @@
 // place that the parcel could have reached unseen, given that its parts are at least 30 mm across
 // and have no corner sharper than a right angle. Such a corner reaches into an opening by at most
 // half of the opening's width, whether that's between two beams or between two readings of one.
-import ./beams { Beams, Run }
+import ./beams { Beams }
 import ./calipers { Interval, Rectangle, fits_around, fits_within }
+import ./hiding { widest_opening }
 import ./history { History, Shadow }
 import ./hull { Direction, Hull, Point, progress, reach }
-import ./rig { Beam, beam_count, beam_pitch, position, ticks_per_mm }
+import ./rig { Beam, beam_count, position, ticks_per_mm }
 import ./size { Bounds, Measurement, Millimeters }
 import ./track { Span }
-
-// A whole part could hide between working beams that are farther apart, and go on for any length.
-pub const widest_opening = beams.reach * beam_pitch
-
-pub fn could_hide_a_part(blind: Run) -> Bool {
-  (blind.last - blind.first + 2) * beam_pitch > widest_opening
-}
 
 // What one frame saw of one parcel. `span` is all the belt that the parcel could cover.
 pub data View { history: read History, blind: Beams, span: Span }

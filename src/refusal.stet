@@ -3,8 +3,8 @@
 // This only looks at the record, and asks for no pulse of its own, so it can't move any bounds.
 import ./beams { Beams, Run }
 import ./curtain { Curtain }
+import ./hiding { could_hide_a_neck, could_hide_a_part }
 import ./history { History, Shadow }
-import ./outline
 import ./rig { Beam, Frame, beam_count, beam_pitch, ticks_per_mm }
 import ./ticks { Ticks }
 import ./track { Span }
@@ -165,11 +165,6 @@ fn suspects(frame: Curtain, shadows: [Shadow]) -> List<Shadow> {
   )
 }
 
-// A parcel is 30 mm across where its parts join, so it covers at least 15 beams there.
-fn could_hide_a_neck(run: Run) -> Bool {
-  (run.last - run.first + 1) * beam_pitch >= 30 * ticks_per_mm
-}
-
 // The runs of beams on which sun could hide a parcel at this tick. Those are seven unsure beams in
 // a row, or fewer that could hide a whole neck along with blind ones.
 fn glare(top: Curtain, tick: Int) -> List<Run> {
@@ -186,12 +181,11 @@ fn glare(top: Curtain, tick: Int) -> List<Run> {
   // A parcel that passes along a wide run of dead beams is refused, and a glint doesn't change
   // that.
   for dead in blind.without(top.history.lapsed_over(place)).runs() {
-    if not outline.could_hide_a_part(dead) { continue }
+    if not could_hide_a_part(dead) { continue }
     for beam in dead.first..=dead.last { failing.set(beam, false) }
   }
 
-  unsure.runs().filter(run => outline.could_hide_a_part(run))
-    + failing.runs().filter(run => could_hide_a_neck(run))
+  hiding.wide_runs(unsure) + failing.runs().filter(run => could_hide_a_neck(run))
 }
 
 // Whether any of these shadows goes on through glare at this tick.

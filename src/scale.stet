@@ -2,10 +2,10 @@
 //
 // A dark beam may turn out to be a neighbor, or just dead, long after a parcel has left the
 // platform. So every reading is kept, and they're judged once the belt is known.
-import ./beams { Run }
 import ./curtain { Curtain }
+import ./hiding
 import ./outline
-import ./rig { Beam, Rig, beam_count, platform_end }
+import ./rig { Beam, Rig, platform_end }
 import ./track { Span, longest_gap }
 import ./weighing { Belt, Reading, Weight }
 
@@ -47,25 +47,10 @@ spec fn covers(spans: [Span], first: Int, last: Int) -> Bool {
   any span in spans { span.first <= first and last <= span.last }
 }
 
-fn could_hide_a_part(top: Curtain, span: Span) -> Bool {
+fn is_unwatched(top: Curtain, span: Span) -> Bool {
   claim result == has_seven_blind(top, span)
 
-  blind = top.blind_over(span)
-  var first = 0
-  for last in 0..beam_count {
-    invariant 0 <= first <= last and last - first < 7 and (first == 0 or not blind.has(first - 1))
-    invariant every beam: Beam {
-      if first <= beam < last { blind.has(beam) }
-    }
-
-    if not blind.has(last) {
-      first = last + 1
-    } else if outline.could_hide_a_part(Run { first, last }) {
-      return true
-    }
-  }
-
-  false
+  not hiding.wide_runs(top.blind_over(span)).is_empty()
 }
 
 // The stretches of `span` that passed seven or more blind beams in a row.
@@ -75,13 +60,13 @@ fn blind_stretches(top: Curtain, span: Span) -> List<Span> {
   }
 
   var stretches = List<Span>()
-  if not could_hide_a_part(top, span) { return stretches }
+  if not is_unwatched(top, span) { return stretches }
 
   for tick in span.first..span.last + 1 {
     invariant every stretch in stretches { stretch.first <= stretch.last }
 
     place = Span { first: tick, last: tick }
-    if not could_hide_a_part(top, place) { continue }
+    if not is_unwatched(top, place) { continue }
 
     if edit stretches.last() is some(stretch) and stretch.last + 1 == tick {
       stretch.last = tick

@@ -2,8 +2,9 @@
 // parcels are weighed, each then waits until it has passed the scale too.
 import ./beams { Beams, Run }
 import ./curtain { Curtain }
+import ./hiding { widest_opening }
 import ./history { parcel_spacing }
-import ./outline { View, widest_opening }
+import ./outline { View }
 import ./pulse { Odometer }
 import ./refusal { Refusal }
 import ./rig { Rig, beam_count, ticks_per_mm }
@@ -171,5 +172,5 @@ pub fn run<E>(weighs: Bool, report: fn(Finding) fails E) -> List<Run> {
     if edit sizer.scale is some(scale) { scale.forget_weighed() }
   }
 
-  sizer.top.ever_out.runs().filter(out => outline.could_hide_a_part(out))
+  hiding.wide_runs(sizer.top.ever_out)
 }
