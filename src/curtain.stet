@@ -7,7 +7,7 @@ import ./history { History, Shadow }
 import ./pulse { Odometer, Reading }
 import ./rig { Beam, Frame, beam_count }
 import ./ticks { Ticks }
-import ./track { Span, Track }
+import ./track { Doubt, Span, Track }
 
 pub type Curtain {
   frame: Frame,
@@ -15,11 +15,6 @@ pub type Curtain {
   // The tracks' states again, as bits, for finding edges.
   clear: Beams,
   dark: Beams,
-  // The beams whose latest reading was unsure or spoiled.
-  unsure: Beams,
-  // The tick of each beam's last usable reading, or where its track began, unless it has read
-  // unsure since.
-  sound_at: [Int?; beam_count],
   next_to_sweep: Beam = 0,
   pub readonly history: History,
   // The history is complete from this tick on.
@@ -150,36 +145,12 @@ pub fn Curtain.new(frame: Frame) -> Curtain {
     tracks: [unread; beam_count],
     clear: Beams(),
     dark: Beams(),
-    unsure: Beams(),
-    sound_at: [unread.cleared_at; beam_count],
     history: History(),
     kept_from: unread.cleared_at,
     needed_from: unread.cleared_at,
     ever_out: Beams(),
     latest: power_on,
   }
-}
-
-// A track passes over a few unsure readings, so the belt that they were taken on is noted here.
-fn Curtain.note_doubt(edit self, beam: Beam, reading: Reading, tick: Int) {
-  if reading is :unsure | :spoiled {
-    @unsure.set(beam, true)
-    if reading is :unsure { @sound_at[beam] = none }
-    return
-  }
-
-  if @unsure.has(beam) {
-    @unsure.set(beam, false)
-    if @tracks[beam].last_usable() is some(first) and first < tick {
-      @history.add_doubt(beam, Span { first, last: tick })
-    }
-
-    if @sound_at[beam] is some(first) and first < tick {
-      @history.add_blink(beam, Span { first, last: tick })
-    }
-  }
-
-  @sound_at[beam] = tick
 }
 
 fn Curtain.scan(edit self, beam: Beam, edit odometer: Odometer) {
@@ -194,9 +165,9 @@ fn Curtain.scan(edit self, beam: Beam, edit odometer: Odometer) {
 
   // Both frames name a place on the belt by the tick at which it passed the top frame.
   tick = odometer.ticks - rig.offset(@frame)
-  @note_doubt(beam, reading, tick)
   @readings = proof_only(@readings.with_key((beam, reading, tick)))
   @latest = tick
+  if @tracks[beam].doubt_ended_by(reading, tick) is some(doubt) { @history.add_doubt(beam, doubt) }
   if @tracks[beam].record(reading, tick) is some(stretch) {
     @history.add(beam, stretch)
     is_lapse = stretch.shadow is none and history.is_too_long(stretch.span)
@@ -302,17 +273,22 @@ pub fn Curtain.blind_over(self, span: Span) -> Beams {
 // Whether this is remembered belt on which a beam kept track, with no unsure reading. A blink is
 // the light's doing and not the beam's, so it counts like any belt between two readings.
 pub spec fn Curtain.could_read(self, beam: Beam, tick: Int) -> Bool {
-  cleared_at = @tracks[beam].cleared_at
+  Track { cleared_at, usable_at, trouble, .. } = @tracks[beam]
+  doubts = @history.doubts[beam]
   @kept_from <= tick
-    and (tick < cleared_at or (@sound_at[beam] == cleared_at and tick <= @latest))
-    and not (any doubt in @history.doubts[beam] { @is_lost_in(doubt, beam, tick) })
+    and (tick < cleared_at or (usable_at == cleared_at and trouble != :unsure and tick <= @latest))
+    and not (any doubt in doubts {
+      not doubt.is_blink and doubt.span.first <= tick <= doubt.span.last
+    })
     and not any gap in @history.gaps[beam] {
-      gap.last - gap.first > 40 and @is_lost_in(gap, beam, tick)
+      gap.last - gap.first > 40 and gap.first <= tick <= gap.last and not is_one_blink(gap, doubts)
     }
 }
 
-spec fn Curtain.is_lost_in(self, span: Span, beam: Beam, tick: Int) -> Bool {
-  span.first <= tick <= span.last and not @history.blinks[beam].has(span)
+spec fn is_one_blink(gap: Span, doubts: [Doubt]) -> Bool {
+  any doubt in doubts {
+    doubt.is_blink and doubt.span.first <= gap.first and gap.last <= doubt.span.last
+  }
 }
 
 pub spec fn Curtain.read_clear(self, beam: Beam, tick: Int) -> Bool {
@@ -321,21 +297,24 @@ pub spec fn Curtain.read_clear(self, beam: Beam, tick: Int) -> Bool {
   }
 }
 
+// Whether one blink took up all of a lapse, which is then the light's doing alone.
+fn Curtain.blinked_through(self, beam: Beam, lapse: Span) -> Bool {
+  @history.doubts[beam].any(doubt => doubt.is_blink and doubt.span.covers(lapse))
+}
+
 pub fn Curtain.usable_ticks(self, beam: Beam) -> Ticks {
   claim every tick: Int { result.has(tick) == @could_read(beam, tick) }
 
   // A beam that's still clear counts as such until its next reading. A shadow may have only just
   // ended when it's judged, before the beams next to it have been read again.
-  cleared_at = @tracks[beam].cleared_at
-  last = if @sound_at[beam] == cleared_at { @latest } else { cleared_at - 1 }
+  last = if @tracks[beam].is_still_clear() { @latest } else { @tracks[beam].cleared_at - 1 }
   var usable = Ticks(Span { first: @kept_from, last })
-  blinks = @history.blinks[beam]
   for doubt in @history.doubts[beam] {
-    if not blinks.has(doubt) { usable.remove(doubt) }
+    if not doubt.is_blink { usable.remove(doubt.span) }
   }
 
   for gap in @history.gaps[beam] {
-    if history.is_too_long(gap) and not blinks.has(gap) { usable.remove(gap) }
+    if history.is_too_long(gap) and not @blinked_through(beam, gap) { usable.remove(gap) }
   }
 
   usable

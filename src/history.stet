@@ -1,7 +1,7 @@
 // What one frame has seen of the belt, for as long as a parcel's measurement may need it.
 import ./beams { Beams }
 import ./rig { Beam, beam_count, ticks_per_mm }
-import ./track { Span, Stretch, longest_gap }
+import ./track { Doubt, Span, Stretch, longest_gap }
 
 // Shadows that are closer together than this are measured, or refused, together.
 pub const parcel_spacing = 60 * ticks_per_mm
@@ -16,15 +16,13 @@ pub type History {
   // For each beam, the stretches between clear readings that held no shadow, in order.
   pub readonly gaps: List<List<Span>> = List.filled(beam_count, List<Span>()),
   pub readonly shadows: List<Shadow> = [],
-  // For each beam, the stretches between two usable readings that held an unsure or spoiled one.
-  pub readonly doubts: List<List<Span>> = List.filled(beam_count, List<Span>()),
-  // Those that held nothing but spoiled ones, even if the beam lost track there.
-  pub readonly blinks: List<List<Span>> = List.filled(beam_count, List<Span>()),
+  // For each beam, the stretches between two usable readings that held a bad one, in order.
+  pub readonly doubts: List<List<Doubt>> = List.filled(beam_count, List<Doubt>()),
   // The belt that each parcel's shadows surely cover, in order.
   pub readonly groups: List<Span> = [],
 }
   claim @gaps.size == beam_count and every gaps in @gaps { is_in_order(gaps) }
-  claim @doubts.size == beam_count and @blinks.size == beam_count
+  claim @doubts.size == beam_count
   // No two parcels are less than 60 mm apart.
   claim are_apart(@groups)
 
@@ -93,8 +91,7 @@ pub fn History.add(edit self, beam: Beam, stretch: Stretch) {
   }
 }
 
-pub fn History.add_doubt(edit self, beam: Beam, span: Span) { @doubts[beam].push(span) }
-pub fn History.add_blink(edit self, beam: Beam, span: Span) { @blinks[beam].push(span) }
+pub fn History.add_doubt(edit self, beam: Beam, doubt: Doubt) { @doubts[beam].push(doubt) }
 
 fn History.add_to_group(edit self, sure: Span) {
   proved require sure.first <= sure.last
@@ -182,7 +179,7 @@ pub fn History.could_miss_corner(self, beam: Beam, tip: Span, distance: Int) -> 
 }
 
 pub fn History.has_doubt(self, beam: Beam, span: Span) -> Bool {
-  @doubts[beam].any(doubt => doubt.overlaps(span))
+  @doubts[beam].any(doubt => doubt.kept_track and doubt.span.overlaps(span))
 }
 
 // The beams that lost track of the belt somewhere in `span`, and have come back since.
@@ -211,8 +208,7 @@ pub fn History.forget_before(edit self, tick: Int) {
     gaps.remove_range(0, gaps.partition_point(gap => gap.last < tick))
   }
 
-  for edit doubts in @doubts { doubts.retain(doubt => doubt.last >= tick) }
-  for edit blinks in @blinks { blinks.retain(blink => blink.last >= tick) }
+  for edit doubts in @doubts { doubts.retain(doubt => doubt.span.last >= tick) }
   @shadows.retain(shadow => shadow.possible.last >= tick)
   @groups.retain(group => group.last >= tick)
 }

@@ -25,8 +25,10 @@ spec fn is_flanked(frame: Curtain, beam: Beam, tick: Int) -> Bool {
 }
 
 spec fn is_blinked_past(frame: Curtain, beam: Beam, tick: Int) -> Bool {
-  beam > 0 and not frame.read_clear(beam - 1, tick) and any blink in frame.history.blinks[beam] {
-    blink.first <= tick <= blink.last and blink.last - blink.first > 40
+  beam > 0 and not frame.read_clear(beam - 1, tick) and any doubt in frame.history.doubts[beam] {
+    doubt.is_blink
+      and doubt.span.first <= tick <= doubt.span.last
+      and doubt.span.last - doubt.span.first > 40
   }
 }
 
@@ -35,8 +37,10 @@ spec fn is_blinked_past(frame: Curtain, beam: Beam, tick: Int) -> Bool {
 fn could_have_blinked_past(frame: Curtain, beam: Beam, tick: Int) -> Bool {
   claim result == is_blinked_past(frame, beam, tick)
 
-  frame.history.blinks[beam].any(
-    blink => history.is_too_long(blink) and blink.first <= tick <= blink.last
+  frame.history.doubts[beam].any(
+    doubt => doubt.is_blink
+      and history.is_too_long(doubt.span)
+      and doubt.span.first <= tick <= doubt.span.last
   )
     and beam > 0
     and not frame.clear_ticks(beam - 1).has(tick)
@@ -213,7 +217,9 @@ spec fn is_a_break(tick: Int, shadows: [Shadow]) -> Bool {
 }
 
 spec fn is_in_doubt(seen: History, beam: Beam, tick: Int) -> Bool {
-  any doubt in seen.doubts[beam] { doubt.first <= tick <= doubt.last }
+  any doubt in seen.doubts[beam] {
+    doubt.kept_track and doubt.span.first <= tick <= doubt.span.last
+  }
 }
 
 // Whether each shadow that could cover this tick is on a beam that read unsure there.
@@ -250,7 +256,7 @@ fn unshaded(seen: History, shadows: [Shadow]) -> List<Int> {
       }
     }
 
-    doubts = seen.doubts[beam].filter(doubt => doubt.overlaps(possible))
+    doubts = seen.doubts[beam].filter(doubt => doubt.kept_track and doubt.span.overlaps(possible))
     if doubts.is_empty() {
       left.remove(Span { first: possible.first, last: possible.last - 1 })
       continue
@@ -265,7 +271,7 @@ fn unshaded(seen: History, shadows: [Shadow]) -> List<Int> {
       }
 
       place = Span { first: tick, last: tick }
-      if not doubts.any(doubt => doubt.overlaps(place)) { left.remove(place) }
+      if not doubts.any(doubt => doubt.span.overlaps(place)) { left.remove(place) }
     }
   }
 

@@ -22,6 +22,8 @@ pub fn Span.overlaps(self, other: Span) -> Bool {
   @first <= other.last and other.first <= @last
 }
 
+pub fn Span.covers(self, other: Span) -> Bool { @first <= other.first and other.last <= @last }
+
 pub fn Span.joined(self, other: Span) -> Span {
   Span { first: min(@first, other.first), last: max(@last, other.last) }
 }
@@ -29,23 +31,39 @@ pub fn Span.joined(self, other: Span) -> Span {
 // `span` runs from one clear reading to the next, and `shadow` from the first dark one to the last.
 pub data Stretch { span: Span, shadow: Span? }
 
+// The worst of a beam's bad readings, since its last usable one.
+pub type Trouble = nothing | spoiled | unsure
+
+// The belt from one usable reading to the next, if there were bad ones between. It's a blink if all
+// of those were spoiled. A beam that kept track wasn't yet out at the last of them.
+pub data Doubt { span: Span, is_blink: Bool, kept_track: Bool }
+
 // A beam that's out has lost track of the belt, and shows nothing until it reads clear again.
 pub type State = clear | dark(Span) | out
 
-pub type Track { pub readonly state: State, pub readonly cleared_at: Int }
+pub type Track {
+  pub readonly state: State,
+  // The ticks of the last clear reading, and of the last usable one, which is clear or dark.
+  pub readonly cleared_at: Int,
+  pub readonly usable_at: Int,
+  pub readonly trouble: Trouble = :nothing,
+}
 
 // The belt before the tick of power-on counts as a gap that's too long.
 pub fn Track.new(power_on: Int) -> Track {
-  Track { state: :out, cleared_at: power_on - longest_gap - 1 }
+  start = power_on - longest_gap - 1
+  Track { state: :out, cleared_at: start, usable_at: start }
 }
 
-// The tick of the latest reading that was clear or dark, unless the beam has lost track since.
-pub fn Track.last_usable(self) -> Int? {
-  match @state {
-    :clear => @cleared_at
-    :dark(run) => run.last
-    :out => none
-  }
+// Whether the beam has read neither unsure nor, at a later tick, dark since it last read clear.
+pub fn Track.is_still_clear(self) -> Bool { @usable_at == @cleared_at and @trouble != :unsure }
+
+// Returns the doubt that this reading will end once it's recorded, if it ends one.
+pub fn Track.doubt_ended_by(self, reading: Reading, tick: Int) -> Doubt? {
+  if @trouble is :nothing or reading is :unsure | :spoiled or tick <= @usable_at { return none }
+
+  span = Span { first: @usable_at, last: tick }
+  Doubt { span, is_blink: @trouble is :spoiled, kept_track: @state is not :out }
 }
 
 fn Track.has_lapsed(self, tick: Int) -> Bool {
@@ -87,6 +105,12 @@ pub fn Track.record(edit self, reading: Reading, tick: Int) -> Stretch? {
 
   if @has_lapsed(tick) { @state = :out }
   match reading {
+    :clear | :dark => (@usable_at, @trouble) = (tick, :nothing)
+    :spoiled => if @trouble is :nothing { @trouble = :spoiled }
+    :unsure => @trouble = :unsure
+  }
+
+  match reading {
     :unsure | :spoiled => none
     :dark => {
       @state = match @state {
@@ -113,5 +137,7 @@ pub fn repeating_adds_nothing(track: Track, reading: Reading, tick: Int) -> Bool
   var once = copy track
   _ = once.record(reading, tick)
   var twice = copy once
-  twice.record(reading, tick) is none and twice == once
+  once.doubt_ended_by(reading, tick) is none
+    and twice.record(reading, tick) is none
+    and twice == once
 }

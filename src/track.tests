@@ -43,3 +43,29 @@ test "readings during a stop add nothing" {
   expect replay([(:clear, 0), (:dark, 2), (:dark, 2), (:dark, 3), (:clear, 4), (:clear, 4)])
     == replay([(:dark, 2), (:dark, 3), (:clear, 4)])
 }
+
+// Gives a beam that was clear at tick 0 these readings, and returns the doubts that they end.
+fn doubts_after(readings: [(Reading, Int)]) -> List<Doubt> {
+  var track = Track(0), doubts = List<Doubt>()
+  _ = track.record(:clear, 0)
+  for (reading, tick) in readings {
+    if track.doubt_ended_by(reading, tick) is some(doubt) { doubts.push(doubt) }
+    _ = track.record(reading, tick)
+  }
+
+  doubts
+}
+
+test "a doubt runs between usable readings, and is a blink if none of it read unsure" {
+  expect doubts_after([(:clear, 2), (:spoiled, 3), (:dark, 5), (:dark, 6), (:clear, 9)])
+    == [Doubt { span: span(2, 5), is_blink: true, kept_track: true }]
+  expect doubts_after([(:spoiled, 1), (:unsure, 2), (:spoiled, 3), (:clear, 4)])
+    == [Doubt { span: span(0, 4), is_blink: false, kept_track: true }]
+  expect doubts_after([(:unsure, 0), (:clear, 0), (:clear, 4)]) == []
+}
+
+test "a beam kept track through a doubt if its last bad reading came within 20 mm" {
+  tick = each(40, 41)
+  expect doubts_after([(:spoiled, tick), (:clear, 60)])
+    == [Doubt { span: span(0, 60), is_blink: true, kept_track: tick == 40 }]
+}
