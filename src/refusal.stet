@@ -2,7 +2,7 @@
 //
 // This only looks at the record, and asks for no pulse of its own, so it can't move any bounds.
 import ./beams { Beams, Run }
-import ./curtain { Curtain }
+import ./evidence { Evidence }
 import ./hiding { could_hide_a_neck, could_hide_a_part }
 import ./history { History, Shadow }
 import ./rig { Beam, Frame, beam_count, beam_pitch, ticks_per_mm }
@@ -17,14 +17,14 @@ pub type Refusal =
   | loose_contact(Frame, Beam)
   | several_parcels
 
-spec fn is_flanked(frame: Curtain, beam: Beam, tick: Int) -> Bool {
+spec fn is_flanked(frame: Evidence, beam: Beam, tick: Int) -> Bool {
   0 < beam < 383
     and frame.read_clear(beam - 1, tick)
     and frame.read_clear(beam + 1, tick)
     and not is_blinked_past(frame, beam - 1, tick)
 }
 
-spec fn is_blinked_past(frame: Curtain, beam: Beam, tick: Int) -> Bool {
+spec fn is_blinked_past(frame: Evidence, beam: Beam, tick: Int) -> Bool {
   beam > 0 and not frame.read_clear(beam - 1, tick) and any doubt in frame.history.doubts[beam] {
     doubt.is_blink
       and doubt.span.first <= tick <= doubt.span.last
@@ -34,7 +34,7 @@ spec fn is_blinked_past(frame: Curtain, beam: Beam, tick: Int) -> Bool {
 
 // Whether a whole part could have passed this beam in a long blink. In the side frame it would have
 // darkened the beam below too, so that one decides.
-fn could_have_blinked_past(frame: Curtain, beam: Beam, tick: Int) -> Bool {
+fn could_have_blinked_past(frame: Evidence, beam: Beam, tick: Int) -> Bool {
   claim result == is_blinked_past(frame, beam, tick)
 
   frame.history.doubts[beam].any(
@@ -46,13 +46,13 @@ fn could_have_blinked_past(frame: Curtain, beam: Beam, tick: Int) -> Bool {
     and not frame.clear_ticks(beam - 1).has(tick)
 }
 
-spec fn ticks_alone(frame: Curtain, beam: Beam, start: Int, end: Int) -> Int {
+spec fn ticks_alone(frame: Evidence, beam: Beam, start: Int, end: Int) -> Int {
   range_list(start, end)
     .count(tick => is_flanked(frame, beam, tick) and frame.could_read(beam, tick))
 }
 
 // Whether both beams next to a shadow read clear, throughout it or for more than 10 mm of it.
-spec fn is_lone(frame: Curtain, shadow: Shadow) -> Bool {
+spec fn is_lone(frame: Evidence, shadow: Shadow) -> Bool {
   Shadow { beam, sure, .. } = shadow
   0 < beam < 383
     and ((every tick in sure.first..=sure.last { is_flanked(frame, beam, tick) })
@@ -62,7 +62,7 @@ spec fn is_lone(frame: Curtain, shadow: Shadow) -> Bool {
 // Returns the shadows that are alone, lowest beam first.
 //
 // A frame's outermost beams have one neighbor, and cast none. An envelope darkens just the lowest.
-fn lone(frame: Curtain, shadows: [Shadow]) -> List<Shadow> {
+fn lone(frame: Evidence, shadows: [Shadow]) -> List<Shadow> {
   claim every shadow in shadows {
     if is_lone(frame, shadow) { result.has(shadow) }
   }
@@ -110,7 +110,7 @@ fn lone(frame: Curtain, shadows: [Shadow]) -> List<Shadow> {
   found
 }
 
-spec fn was_hurried_past(frame: Curtain, shadow: Shadow) -> Bool {
+spec fn was_hurried_past(frame: Evidence, shadow: Shadow) -> Bool {
   any beam: Beam {
     (beam - shadow.beam).abs() == 1 and frame.history.skipped(beam, shadow.sure)
   }
@@ -119,7 +119,7 @@ spec fn was_hurried_past(frame: Curtain, shadow: Shadow) -> Bool {
 // Whether a shadow could be the tip of a corner of `body`, which lies to the side that `step`
 // gives. On a fast belt, the beams between them may all have been read just before it and just
 // after.
-fn could_be_tip(frame: Curtain, tip: Shadow, body: [Shadow], step: Int) -> Bool {
+fn could_be_tip(frame: Evidence, tip: Shadow, body: [Shadow], step: Int) -> Bool {
   proved require step == 1 or step == -1
   claim if result { was_hurried_past(frame, tip) }
   claim if result {
@@ -146,7 +146,7 @@ fn could_be_tip(frame: Curtain, tip: Shadow, body: [Shadow], step: Int) -> Bool 
 }
 
 // The one way that a lone shadow is let through: beside a real one, and with a neighbor unread.
-spec fn is_excused(frame: Curtain, shadow: Shadow, shadows: [Shadow]) -> Bool {
+spec fn is_excused(frame: Evidence, shadow: Shadow, shadows: [Shadow]) -> Bool {
   was_hurried_past(frame, shadow) and any other in shadows {
     not is_lone(frame, other) and other.possible.overlaps(shadow.sure)
   }
@@ -154,7 +154,7 @@ spec fn is_excused(frame: Curtain, shadow: Shadow, shadows: [Shadow]) -> Bool {
 
 // Returns the suspect ones of the top frame's shadows, lowest beam first. The side frame's are just
 // those that are alone, since a part takes 30 mm to pass it, and so can't slip between readings.
-fn suspects(frame: Curtain, shadows: [Shadow]) -> List<Shadow> {
+fn suspects(frame: Evidence, shadows: [Shadow]) -> List<Shadow> {
   claim every shadow in result { shadows.has(shadow) and is_lone(frame, shadow) }
   claim every shadow in shadows {
     if is_lone(frame, shadow) { result.has(shadow) or is_excused(frame, shadow, shadows) }
@@ -171,7 +171,7 @@ fn suspects(frame: Curtain, shadows: [Shadow]) -> List<Shadow> {
 
 // The runs of beams on which sun could hide a parcel at this tick. Those are seven unsure beams in
 // a row, or fewer that could hide a whole neck along with blind ones.
-fn glare(top: Curtain, tick: Int) -> List<Run> {
+fn glare(top: Evidence, tick: Int) -> List<Run> {
   place = Span { first: tick, last: tick }
   blind = top.blind_over(place)
   var unsure = Beams(), failing = copy blind
@@ -193,7 +193,7 @@ fn glare(top: Curtain, tick: Int) -> List<Run> {
 }
 
 // Whether any of these shadows goes on through glare at this tick.
-fn is_bridged(top: Curtain, shadows: [Shadow], tick: Int) -> Bool {
+fn is_bridged(top: Evidence, shadows: [Shadow], tick: Int) -> Bool {
   claim if result {
     any shadow in shadows { shadow.possible.first <= tick < shadow.possible.last }
   }
@@ -279,7 +279,7 @@ fn unshaded(seen: History, shadows: [Shadow]) -> List<Int> {
 }
 
 // Whether so many beams read clear, at one of these ticks, that no neck could hide between them.
-fn is_clear_across(top: Curtain, ticks: [Int]) -> Bool {
+fn is_clear_across(top: Evidence, ticks: [Int]) -> Bool {
   var unread = List.filled(ticks.size, Beams())
   for beam in 0..beam_count {
     clear = top.clear_ticks(beam)
@@ -290,7 +290,7 @@ fn is_clear_across(top: Curtain, ticks: [Int]) -> Bool {
 }
 
 // Whether the frame saw empty belt between these shadows, across all its working beams.
-fn saw_empty_belt(top: Curtain, shadows: [Shadow], blind: Beams) -> Bool {
+fn saw_empty_belt(top: Evidence, shadows: [Shadow], blind: Beams) -> Bool {
   claim every tick: Int, beam: Beam {
     if is_a_break(tick, shadows) and not blind.has(beam) { result }
   }
@@ -311,7 +311,7 @@ fn saw_empty_belt(top: Curtain, shadows: [Shadow], blind: Beams) -> Bool {
 }
 
 // Says why the shadows over `span` mustn't be measured, or returns none if they may be.
-pub fn of(top: Curtain, side: Curtain, span: Span, blind_top: Beams) -> Refusal? {
+pub fn of(top: Evidence, side: Evidence, span: Span, blind_top: Beams) -> Refusal? {
   spec top_shadows = top.history.shadows_over(span)
   spec side_shadows = side.history.shadows_over(span)
 

@@ -2,7 +2,7 @@
 //
 // A dark beam may turn out to be a neighbor, or just dead, long after a parcel has left the
 // platform. So every reading is kept, and they're judged once the belt is known.
-import ./curtain { Curtain }
+import ./evidence { Evidence }
 import ./hiding
 import ./outline
 import ./rig { Beam, Rig, platform_end }
@@ -29,17 +29,17 @@ pub fn Scale.read(edit self, tick: Int) {
   if @readings.last()?.tick != tick { @readings.push(Reading { tick, grams: Rig.load() }) }
 }
 
-spec fn is_blind_up_to(top: Curtain, last: Beam, span: Span) -> Bool {
+spec fn is_blind_up_to(top: Evidence, last: Beam, span: Span) -> Bool {
   last >= 6 and every beam: Beam {
     if last - 6 <= beam <= last { top.is_blind(beam, span) }
   }
 }
 
-spec fn has_seven_blind(top: Curtain, span: Span) -> Bool {
+spec fn has_seven_blind(top: Evidence, span: Span) -> Bool {
   any last: Beam { is_blind_up_to(top, last, span) }
 }
 
-spec fn is_unseen(top: Curtain, tick: Int) -> Bool {
+spec fn is_unseen(top: Evidence, tick: Int) -> Bool {
   has_seven_blind(top, Span { first: tick, last: tick })
 }
 
@@ -47,14 +47,14 @@ spec fn covers(spans: [Span], first: Int, last: Int) -> Bool {
   any span in spans { span.first <= first and last <= span.last }
 }
 
-fn is_unwatched(top: Curtain, span: Span) -> Bool {
+fn is_unwatched(top: Evidence, span: Span) -> Bool {
   claim result == has_seven_blind(top, span)
 
   not hiding.wide_runs(top.blind_over(span)).is_empty()
 }
 
 // The stretches of `span` that passed seven or more blind beams in a row.
-fn blind_stretches(top: Curtain, span: Span) -> List<Span> {
+fn blind_stretches(top: Evidence, span: Span) -> List<Span> {
   claim every tick: Int {
     covers(result, tick, tick) == (span.first <= tick <= span.last and is_unseen(top, tick))
   }
@@ -79,7 +79,7 @@ fn blind_stretches(top: Curtain, span: Span) -> List<Span> {
 }
 
 // Notes what lies on the belt before `end`, which the top frame is about to forget.
-pub fn Scale.survey(edit self, top: Curtain, end: Int) {
+pub fn Scale.survey(edit self, top: Evidence, end: Int) {
   // Every group of shadows that's forgotten is noted, with all the belt that it could cover.
   claim every group in top.history.groups {
     if group.last < end { @things.has(outline.possible_span(top.history, group)) }

@@ -1,3 +1,4 @@
+import ./curtain { Curtain }
 import ./fixtures { at, one_box }
 import ./pulse { Odometer }
 import ./rig { ticks_per_mm }
@@ -14,7 +15,7 @@ fn surveyed_to(mm: Int, take simulator: Simulator) -> Scale {
       scale.read(odometer.ticks)
     }
 
-    scale.survey(top, (mm - 30) * ticks_per_mm)
+    scale.survey(top.evidence, (mm - 30) * ticks_per_mm)
     scale
   }
 }

@@ -87,10 +87,10 @@ fn Sizer.settle(edit self) -> Finding? {
   // Each frame's own history and blind beams are used, over all the belt that the parcel could
   // cover.
   claim before outline.measure(top, side) {
-    top.history == old @top.history
-      and top.blind == (old @top).blind_over(top.span)
-      and side.history == old @side.history
-      and side.blind == (old @side).blind_over(side.span)
+    top.history == old @top.evidence.history
+      and top.blind == (old @top.evidence).blind_over(top.span)
+      and side.history == old @side.evidence.history
+      and side.blind == (old @side.evidence).blind_over(side.span)
       and top.history.groups.first() is some(first)
       and top.span == outline.possible_span(top.history, first)
       and side.span == top.span
@@ -99,8 +99,8 @@ fn Sizer.settle(edit self) -> Finding? {
   // The shadows that are measured are the ones in which no fault was found.
   claim before outline.measure(measured, _) {
     last refusal.of(top, side, span, blind) returned none
-      and identical(top, old @top)
-      and identical(side, old @side)
+      and identical(top, old @top.evidence)
+      and identical(side, old @side.evidence)
       and span == measured.span
       and blind == measured.blind
   }
@@ -109,28 +109,28 @@ fn Sizer.settle(edit self) -> Finding? {
     last outline.measure returned measured and scan.measurement == measured
   }
 
-  group = try @top.history.groups.first()
+  group = try @top.evidence.history.groups.first()
   side_done = group.last + margin + rig.offset(:side) + longest_gap
   if @odometer.ticks <= max(side_done, group.last + parcel_spacing) { return none }
-  if @top.is_undecided_before(group.last + parcel_spacing) { return none }
+  if @top.evidence.is_undecided_before(group.last + parcel_spacing) { return none }
 
-  span = outline.possible_span(@top.history, group)
-  (blind_top, blind_side) = (@top.blind_over(span), @side.blind_over(span))
-  if refusal.of(@top, @side, span, blind_top) is some(reason) {
+  span = outline.possible_span(@top.evidence.history, group)
+  (blind_top, blind_side) = (@top.evidence.blind_over(span), @side.evidence.blind_over(span))
+  if refusal.of(@top.evidence, @side.evidence, span, blind_top) is some(reason) {
     @forget_before(span.last)
     return :refused(reason)
   }
 
   measurement = outline.measure(
-    View { history: @top.history, blind: blind_top, span },
-    View { history: @side.history, blind: blind_side, span },
+    View { history: @top.evidence.history, blind: blind_top, span },
+    View { history: @side.evidence.history, blind: blind_side, span },
   )
   @forget_before(span.last)
   :measured(Scan { measurement, blind_top, blind_side, span })
 }
 
 fn Sizer.forget_before(edit self, tick: Int) {
-  if edit @scale is some(scale) { scale.survey(@top, tick) }
+  if edit @scale is some(scale) { scale.survey(@top.evidence, tick) }
   @top.forget_before(tick)
   @side.forget_before(tick)
 }
@@ -172,5 +172,5 @@ pub fn run<E>(weighs: Bool, report: fn(Finding) fails E) -> List<Run> {
     if edit sizer.scale is some(scale) { scale.forget_weighed() }
   }
 
-  hiding.wide_runs(sizer.top.ever_out)
+  hiding.wide_runs(sizer.top.evidence.ever_out)
 }
