@@ -288,6 +288,13 @@ pub fn Evidence.clear_ticks(self, beam: Beam) -> Ticks {
   clear
 }
 
+// The blinks of more than 20 mm, in which a whole part could have passed this beam.
+pub fn Evidence.long_blinks(self, beam: Beam) -> List<Span> {
+  @history.doubts[beam]
+    .filter(doubt => doubt.is_blink and history.is_too_long(doubt.span))
+    .map(blink => blink.span)
+}
+
 // Drops everything that ended before `tick`, but for what's needed to judge a shadow that goes on
 // past it.
 pub fn Evidence.forget_before(edit self, tick: Int) {

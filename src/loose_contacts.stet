@@ -6,6 +6,8 @@
 import ./evidence { Evidence }
 import ./history { Shadow }
 import ./rig { Beam, beam_count, beam_pitch, ticks_per_mm }
+import ./ticks { Ticks }
+import ./track { Span }
 
 // A right-angled corner can darken just one beam, but for no more than 2 mm at each end.
 const longest_flanked = 10 * ticks_per_mm
@@ -25,20 +27,6 @@ spec fn is_blinked_past(frame: Evidence, beam: Beam, tick: Int) -> Bool {
   }
 }
 
-// Whether a whole part could have passed this beam in a long blink. In the side frame it would have
-// darkened the beam below too, so that one decides.
-fn could_have_blinked_past(frame: Evidence, beam: Beam, tick: Int) -> Bool {
-  claim result == is_blinked_past(frame, beam, tick)
-
-  frame.history.doubts[beam].any(
-    doubt => doubt.is_blink
-      and history.is_too_long(doubt.span)
-      and doubt.span.first <= tick <= doubt.span.last
-  )
-    and beam > 0
-    and not frame.clear_ticks(beam - 1).has(tick)
-}
-
 spec fn ticks_flanked(frame: Evidence, beam: Beam, start: Int, end: Int) -> Int {
   range_list(start, end)
     .count(tick => is_flanked(frame, beam, tick) and frame.could_read(beam, tick))
@@ -50,6 +38,85 @@ pub spec fn is_suspect(frame: Evidence, shadow: Shadow) -> Bool {
   0 < beam < 383
     and ((every tick in sure.first..=sure.last { is_flanked(frame, beam, tick) })
       or ticks_flanked(frame, beam, sure.first, sure.last + 1) > 20)
+}
+
+// Where a shadow's lower neighbor counts as clear. A blink does, but a whole part could pass in a
+// long one. In either frame, a part that darkened both the shadow's beam and this one would reach
+// the next beam down too, so in a long blink that one has to read clear as well.
+fn clear_below(frame: Evidence, neighbor: Beam) -> Ticks {
+  claim every tick: Int {
+    result.has(tick)
+      == (frame.read_clear(neighbor, tick) and not is_blinked_past(frame, neighbor, tick))
+  }
+
+  var clear = frame.clear_ticks(neighbor)
+  blinks = frame.long_blinks(neighbor)
+  if neighbor == 0 or blinks.is_empty() { return clear }
+
+  next = frame.clear_ticks(neighbor - 1)
+  for at, blink in blinks {
+    invariant every tick: Int {
+      clear.has(tick)
+        == (frame.read_clear(neighbor, tick)
+          and (next.has(tick) or not any done in blinks[..at] { done.first <= tick <= done.last }))
+    }
+
+    spec earlier = clear
+    for tick in blink.first..blink.last + 1 {
+      invariant every other: Int {
+        clear.has(other)
+          == (earlier.has(other) and (next.has(other) or not blink.first <= other < tick))
+      }
+
+      if not next.has(tick) { clear.remove(Span { first: tick, last: tick }) }
+    }
+  }
+
+  clear
+}
+
+// What one beam's shadows are judged by: where it was usable, and where each neighbor was clear.
+type Flanks {
+  usable: Ticks,
+  below: Ticks,
+  above: Ticks,
+  frame: ProofOnly<Evidence>,
+  beam: ProofOnly<Beam>,
+}
+  claim every tick: Int {
+    @usable.has(tick) == @frame.could_read(@beam, tick)
+      and (@below.has(tick) and @above.has(tick)) == is_flanked(@frame, @beam, tick)
+  }
+
+fn Flanks.new(frame: Evidence, beam: Beam) -> Flanks {
+  proved require 0 < beam < beam_count - 1
+
+  Flanks {
+    usable: frame.usable_ticks(beam),
+    below: clear_below(frame, beam - 1),
+    above: frame.clear_ticks(beam + 1),
+    frame: proof_only(frame),
+    beam: proof_only(beam),
+  }
+}
+
+fn Flanks.make_suspect(self, shadow: Shadow) -> Bool {
+  claim if shadow.beam == @beam and 0 < @beam < 383 { result == is_suspect(@frame, shadow) }
+
+  var is_throughout = true, length = 0
+  for tick in shadow.sure.first..shadow.sure.last + 1 {
+    invariant is_throughout
+      == every done in shadow.sure.first..tick { is_flanked(@frame, @beam, done) }
+    invariant length == ticks_flanked(@frame, @beam, shadow.sure.first, tick)
+
+    if not (@below.has(tick) and @above.has(tick)) {
+      is_throughout = false
+    } else if @usable.has(tick) {
+      length += 1
+    }
+  }
+
+  is_throughout or length > longest_flanked
 }
 
 // Returns the suspect shadows, lowest beam first.
@@ -71,33 +138,8 @@ pub fn suspects(frame: Evidence, shadows: [Shadow]) -> List<Shadow> {
     own = shadows.filter(shadow => shadow.beam == beam)
     if own.is_empty() { continue }
 
-    usable = frame.usable_ticks(beam)
-    (left, right) = (frame.clear_ticks(beam - 1), frame.clear_ticks(beam + 1))
-    spec earlier = found
-    for at, shadow in own {
-      invariant every done in own[..at] {
-        if is_suspect(frame, done) { found.has(done) }
-      }
-
-      invariant every done in earlier { found.has(done) }
-      invariant every done in found { shadows.has(done) and is_suspect(frame, done) }
-
-      var is_throughout = true, length = 0
-      for tick in shadow.sure.first..shadow.sure.last + 1 {
-        invariant is_throughout
-          == every done in shadow.sure.first..tick { is_flanked(frame, beam, done) }
-        invariant length == ticks_flanked(frame, beam, shadow.sure.first, tick)
-
-        if not (left.has(tick) and right.has(tick))
-            or could_have_blinked_past(frame, beam - 1, tick) {
-          is_throughout = false
-        } else if usable.has(tick) {
-          length += 1
-        }
-      }
-
-      if is_throughout or length > longest_flanked { found.push(shadow) }
-    }
+    flanks = Flanks(frame, beam)
+    found += own.filter(shadow => flanks.make_suspect(shadow))
   }
 
   found
