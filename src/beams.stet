@@ -46,6 +46,12 @@ pub fn Beams.pop(edit self) -> Beam? {
   none
 }
 
+pub fn Beams.union(self, other: Beams) -> Beams {
+  var both = Beams {}
+  for index in 0..word_count { both.words[index] = @words[index] | other.words[index] }
+  both
+}
+
 // Returns the beams of this set that aren't in `other`.
 pub fn Beams.without(self, other: Beams) -> Beams {
   var rest = Beams {}

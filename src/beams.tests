@@ -20,6 +20,10 @@ test "a beam can be taken out" (members: [Beam], removed: Beam) {
   }
 }
 
+test "a union has the beams of both sets" (one: [Beam], other: [Beam]) {
+  expect beams_of(one).union(beams_of(other)) == beams_of(one + other)
+}
+
 test "two beams are near exactly when they're within reach" {
   for one in 0..beam_count {
     for other in max(one - 70, 0)..min(one + 70, beam_count) {

@@ -1,33 +1,21 @@
 // Finds empty belt between shadows that would otherwise be measured as one parcel.
 import ./beams { Beams, Run }
-import ./evidence { Evidence }
-import ./hiding { could_hide_a_neck, could_hide_a_part }
+import ./evidence { Evidence, Failing }
+import ./hiding { could_hide_a_neck }
 import ./history { History, Shadow }
 import ./rig { Beam, beam_count }
 import ./ticks { Ticks }
 import ./track { Span }
 
-// The runs of beams on which sun could hide a parcel at this tick. Those are seven unsure beams in
-// a row, or fewer that could hide a whole neck along with blind ones.
+// The runs of beams on which sun could hide a parcel at this tick. Those are seven in a row that
+// are in doubt, or fewer that could hide a whole neck along with blind ones.
 fn glare(top: Evidence, tick: Int) -> List<Run> {
-  place = Span { first: tick, last: tick }
-  blind = top.blind_over(place)
-  var unsure = Beams(), failing = copy blind
-  for beam in 0..beam_count {
-    if not blind.has(beam) and top.history.has_doubt(beam, place) {
-      unsure.set(beam, true)
-      failing.set(beam, true)
-    }
-  }
+  Failing { dead, lapsed, in_doubt } = top.failing_at(tick)
 
-  // A parcel that passes along a wide run of dead beams is refused, and a glint doesn't change
-  // that.
-  for dead in blind.without(top.history.lapsed_over(place)).runs() {
-    if not could_hide_a_part(dead) { continue }
-    for beam in dead.first..=dead.last { failing.set(beam, false) }
-  }
-
-  hiding.wide_runs(unsure) + failing.runs().filter(run => could_hide_a_neck(run))
+  // A wide run of dead beams doesn't count. A parcel that passes along one is refused, and a glint
+  // doesn't change that.
+  cover = in_doubt.union(lapsed).union(hiding.in_narrow_runs(dead))
+  hiding.wide_runs(in_doubt) + cover.runs().filter(run => could_hide_a_neck(run))
 }
 
 // Whether any of these shadows goes on through glare at this tick.

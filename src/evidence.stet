@@ -227,6 +227,24 @@ pub fn Evidence.blind_over(self, span: Span) -> Beams {
   blind
 }
 
+// The beams that showed nothing at one place. Each is in one set at most.
+pub data Failing {
+  dead: Beams,      // It's blind there, and hasn't read clear since.
+  lapsed: Beams,    // It's blind there, and has come back.
+  in_doubt: Beams,  // It isn't blind, but has a doubt there.
+}
+
+pub fn Evidence.failing_at(self, tick: Int) -> Failing {
+  place = Span { first: tick, last: tick }
+  (blind, lapsed) = (@blind_over(place), @history.lapsed_over(place))
+  var in_doubt = Beams()
+  for beam in 0..beam_count {
+    in_doubt.set(beam, not blind.has(beam) and @history.has_doubt(beam, place))
+  }
+
+  Failing { dead: blind.without(lapsed), lapsed, in_doubt }
+}
+
 // Whether this is remembered belt on which a beam kept track, with no unsure reading. A blink is
 // the light's doing and not the beam's, so it counts like any belt between two readings.
 pub spec fn Evidence.could_read(self, beam: Beam, tick: Int) -> Bool {

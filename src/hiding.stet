@@ -26,3 +26,14 @@ pub fn could_hide_a_neck(run: Run) -> Bool { run.size() * beam_pitch >= narrowes
 pub fn wide_runs(failing: Beams) -> List<Run> {
   failing.runs().filter(run => could_hide_a_part(run))
 }
+
+// Those of these beams whose run is too narrow to hide a part.
+pub fn in_narrow_runs(failing: Beams) -> Beams {
+  var narrow = Beams()
+  for run in failing.runs() {
+    if could_hide_a_part(run) { continue }
+    for beam in run.first..=run.last { narrow.set(beam, true) }
+  }
+
+  narrow
+}
