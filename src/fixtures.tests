@@ -1,12 +1,16 @@
-// What several modules' tests build scenes from, and play them with.
+// What several modules' tests build scenes from, play them with and check them by.
 import ./beams { Run }
+import ./odd_parcels
 import ./refusal { Refusal }
 import ./rig { Rig }
 import ./scene { Action, Event, Parcel, Part, Scene, usual_grams }
 import ./simulator { Simulator }
-import ./size { Measurement }
+import ./size { Bounds, Measurement }
 import ./sizer { Finding, Scan }
 import ./track { Span }
+
+// README.md promises that the scan keeps up with this, whatever is on the belt.
+pub const safe_speed = 2000
 
 pub fn span(first: Int, last: Int) -> Span { Span { first, last } }
 
@@ -58,4 +62,45 @@ pub fn measure(parcel: Parcel, events: [Event] = []) -> Measurement {
   scans = play_unrefused([parcel], events).scans
   expect scans.size == 1
   scans[0].measurement
+}
+
+pub fn holds_side(bounds: Bounds, mm: F64) -> Bool {
+  F64(bounds.low) <= mm and (bounds.high is not some(high) or mm <= F64(high))
+}
+
+pub fn holds(found: Measurement, length: F64, width: F64, height: F64) -> Bool {
+  holds_side(found.length, max(length, width))
+    and holds_side(found.width, min(length, width))
+    and holds_side(found.height, height)
+}
+
+pub fn spread(bounds: Bounds) -> Int {
+  (bounds.high else panic("there's an upper bound")) - bounds.low
+}
+
+pub fn widest_spread(found: Measurement) -> Int {
+  max(spread(found.length), max(spread(found.width), spread(found.height)))
+}
+
+// Whether the bounds hold the parcel's true size, and set no limit on what's out of the beams'
+// reach.
+pub fn fits(scan: Scan, parcel: Parcel) -> Bool {
+  (length, width, height) = odd_parcels.true_size(parcel)
+  holds(scan.measurement, length, width, height)
+    and (height < 767.0 or scan.measurement.height.high is none)
+}
+
+// Wide runs of blind beams can hide a parcel or cut it up, so the scans needn't pair off with the
+// parcels. But each has to fit one, in order, and one with upper bounds has its parcel to itself.
+pub fn fit_in_order(scans: [Scan], parcels: [Parcel]) -> Bool {
+  var next = 0, is_shared = false
+  for scan in scans {
+    is_whole = scan.measurement.length.high is not none
+    if is_whole and is_shared { next += 1 }
+    next += parcels[next..].find_where(parcel => fits(scan, parcel)) else return false
+    if is_whole { next += 1 }
+    is_shared = not is_whole
+  }
+
+  true
 }

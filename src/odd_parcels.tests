@@ -2,7 +2,7 @@
 import math { pi }
 import random { Rng }
 import ./rig { Frame }
-import ./scene { Event, Parcel, Part }
+import ./scene { Event, Parcel, Part, Scene }
 
 pub fn draw(edit rng: Rng, low: F64, high: F64) -> F64 { low + (high - low) * rng.float() }
 
@@ -62,6 +62,37 @@ pub fn random_trouble(edit rng: Rng, count: Int, from: F64, to: F64) -> List<Eve
         events.push(Event { at: shaded_at, action: :beams(frame, first, last, :shaded) })
       }
       else => events.push(Event { at, action: :beams(frame, first, last, :dead) })
+    }
+  }
+
+  events
+}
+
+// Parcels 60 to 100 mm apart. Besides the trouble anywhere, some is aimed at the gaps.
+pub fn random_close_line(edit rng: Rng) -> Scene {
+  var parcels = List<Parcel>()
+  var events = [Event { at: 0.0, action: :speed(rng.between(300, 1100)) }] + List<Event>()
+  var front = draw(edit rng, 50.0, 60.0)
+  for _ in 0..rng.between(3, 5) {
+    parcel = random_parcel(edit rng, front)
+    back = parcel.back()
+    front = back + if rng.chance(0.3) { 60.0 } else { draw(edit rng, 60.0, 100.0) }
+    events += random_trouble(edit rng, rng.below(3), back - 5.0, front + 5.0)
+    parcels.push(parcel)
+  }
+
+  events += random_trouble(edit rng, rng.below(8), 30.0, front)
+  Scene { parcels, events }
+}
+
+// A beam that has just died looks like a shadow with two edges, so a comb of them puts nearly
+// every beam near an edge.
+pub fn comb_of_dying_beams(edit rng: Rng, place: F64) -> List<Event> {
+  var events = List<Event>()
+  for frame in Frame.all {
+    for tooth in 0..rig.beam_count / 12 {
+      beam = tooth * 12 + rng.below(6)
+      events.push(Event { at: place, action: :beams(frame, beam, beam, :dead) })
     }
   }
 
