@@ -4,7 +4,8 @@
 import cli
 import io
 import system
-import ./prices { Tariff }
+import ./price_file { Tariff }
+import ./prices
 import ./report
 import ./rig { Rig }
 import ./scene { Scene }
@@ -27,7 +28,7 @@ type BadInput { message: Text }
 
 fn read_prices(file: cli.File) -> Tariff {
   text = io.read_text(file.path()) catch e { fail BadInput { message: e.unquoted() } }
-  prices.parse(text) catch e { fail BadInput { message: "{file.text()}: {e.message}" } }
+  price_file.parse(text) catch e { fail BadInput { message: "{file.text()}: {e.message}" } }
 }
 
 fn read_scene(file: cli.File?) -> Scene {

@@ -1,6 +1,5 @@
-// The operator's price table, and the class that it gives a measured parcel.
+// Chooses a measured parcel's class from the operator's price table, which price_file.stet reads.
 import csv
-import unicode
 import ./size { Bounds, Dimensions, Grams, Measurement, Millimeters }
 
 pub type Money = Decimal(2)
@@ -26,12 +25,8 @@ pub data Class {
 
 Class is csv.Csv { name as "class" }
 
-const optional_columns: [Str] = ["weight", "divisor", "girth", "min_longest", "min_middle"]
-
-// Parcels are weighed if the table has a weight column, whatever is in it.
-pub data Tariff { classes: List<Class>, is_by_weight: Bool }
-
-fn is_within(value: Int, limit: Millimeters?) -> Bool { limit is not some(most) or value <= most }
+// `limit` is in the unit of `value`, and doesn't apply if it's none.
+pub fn is_within(value: Int, limit: Size?) -> Bool { limit is not some(most) or value <= most }
 
 // Whether a, b and c are the three sides, in any order.
 spec fn are_sides_of(size: Dimensions, a: Int, b: Int, c: Int) -> Bool {
@@ -410,87 +405,4 @@ pub fn classify(classes: [Class], measured: Measurement, weight: Bounds) -> Verd
   // heavy for it, though it carries something between them.
   best = cheapest_possible(classes, measured, weight.low)
   if best is some(other) and other != low { :between(low, other) } else { :class(low) }
-}
-
-pub data InvalidTable { message: Text }
-
-// Sides are ranked before they're compared, so limits in another order are a mistake in the table.
-fn Class.has_ranked_limits(self) -> Bool {
-  [@shortest, @middle, @longest].filter_map(limit => limit).is_sorted()
-}
-
-fn Class.side_with_minimum_above_limit(self) -> Text? {
-  if not is_within(@min_longest else 0, @longest) { return "longest" }
-  if not is_within(@min_middle else 0, @middle) { return "middle" }
-  none
-}
-
-// Returns the table with no white space at either end of a heading.
-fn with_trimmed_headings(text: Str) -> Text {
-  var reader = csv.reader(text, ','), changes = List<csv.Change>()
-  if reader.next() {
-    for column, heading in reader.row {
-      changes.push(:set(reader.row_number, column, unicode.trim(heading)))
-    }
-  }
-
-  csv.with_changes(text, csv.Writer.for_programs(','), changes)
-}
-
-// Describes each column that no field would read, unless it's all blank, as spreadsheets leave
-// them.
-fn extra_columns(rows: [List<Text>]) -> List<Text> {
-  headings = rows.first() else return []
-  var unused = csv.column_names<Class>(), extra = List<Text>()
-  for column, heading in headings {
-    if unused.find_where(name => name == heading) is some(at) {
-      _ = unused.remove(at)
-    } else if not heading.is_empty() {
-      extra.push("the column \"{heading}\"")
-    } else if rows.any(row => row.get(column) is some(value) and not value.is_blank()) {
-      extra.push("cells with no heading in column {column + 1}")
-    }
-  }
-
-  extra
-}
-
-// Every column but the optional ones has to be there, and no other, so that a misspelled heading
-// can't lift a limit.
-pub fn parse(saved: Str) -> Tariff {
-  // The check for extra columns and the decoder have to see the same headings, or a column could
-  // be accepted and then not applied.
-  text = with_trimmed_headings(saved) catch e { fail InvalidTable { message: "{e}" } }
-  rows = csv.rows(text, ',') catch e { fail InvalidTable { message: "{e}" } }
-  extra = extra_columns(rows)
-  if not extra.is_empty() {
-    needed = csv.column_names<Class>().filter(name => not optional_columns.has(name)).join(",")
-    fail InvalidTable {
-      message: "didn't expect {extra.join(" or ")}; a table has one each of {needed}, "
-        + "and may have {optional_columns.join(",")}",
-    }
-  }
-
-  options = csv.RecordOptions { allow_missing: optional_columns, trim_cells: true }
-  classes = csv.decode<Class>(text, ',', options) catch e { fail InvalidTable { message: "{e}" } }
-
-  if classes.is_empty() { fail InvalidTable { message: "there are no classes" } }
-  if classes.first_where(class => not class.has_ranked_limits()) is some(class) {
-    fail InvalidTable {
-      message: "class {class.name}: the limits have to go down from longest to shortest",
-    }
-  }
-
-  if classes.first_where(class => class.divisor is not none and class.weight is none)
-      is some(class) {
-    fail InvalidTable { message: "class {class.name}: a divisor needs a weight in its row" }
-  }
-
-  for class in classes {
-    if class.side_with_minimum_above_limit() is some(side) {
-      fail InvalidTable { message: "class {class.name}: min_{side} can't be above {side}" }
-    }
-  }
-
-  Tariff { classes, is_by_weight: rows[0].has("weight") }
 }
