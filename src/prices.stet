@@ -1,4 +1,18 @@
 // Chooses a measured parcel's class from the operator's price table, which price_file.stet reads.
+//
+// A class `takes` a parcel if it passes three tests, and the other questions leave some of them
+// out.
+//
+//                           Limits on size  Minimums  Weight
+//   takes                   yes             yes       yes
+//   takes_size              yes             yes
+//   has_room_for            yes
+//   meets_minimums                          yes
+//   takes_weight                                      yes
+//   takes_but_for_minimums  yes                       yes
+//
+// The limits on size include the girth and the volumetric weight. Each of these is asked of one
+// size, and `takes_some_size` asks `takes_size` of all the sizes within a parcel's bounds.
 import csv
 import ./size { Bounds, Dimensions, Grams, Measurement, Millimeters }
 
@@ -90,7 +104,8 @@ spec fn is_no_larger(small: Dimensions, large: Dimensions) -> Bool {
   small.length <= large.length and small.width <= large.width and small.height <= large.height
 }
 
-// This is why a row's limits need only be tried on the bounds, and on the sizes in `might_take`.
+// This is why a row's limits need only be tried on the bounds, and on the sizes in
+// `takes_some_size`.
 proof fn has_room_for_smaller(class: Class, small: Dimensions, large: Dimensions) {
   claim if is_no_larger(small, large) and class.has_room_for(large) { class.has_room_for(small) }
 
@@ -111,33 +126,35 @@ fn Class.meets_minimums(self, size: Dimensions) -> Bool {
 }
 
 // Whether it takes this size at 0 g.
-pub fn Class.takes(self, size: Dimensions) -> Bool { @meets_minimums(size) and @has_room_for(size) }
+pub fn Class.takes_size(self, size: Dimensions) -> Bool {
+  @meets_minimums(size) and @has_room_for(size)
+}
 
 // `grams` is none for a weight with no upper bound, which is over every limit.
-fn Class.bears(self, grams: Grams?) -> Bool {
+fn Class.takes_weight(self, grams: Grams?) -> Bool {
   claim result == if @weight is some(most) { grams is some(weight) and weight <= most }
 
   if grams is some(weight) { is_within(weight, @weight) } else { @weight is none }
 }
 
-fn Class.carries(self, size: Dimensions, grams: Grams?) -> Bool {
+fn Class.takes(self, size: Dimensions, grams: Grams?) -> Bool {
   claim result
     == (@meets_minimums(size)
       and @has_room_for(size)
       and if @weight is some(most) { grams is some(weight) and weight <= most })
 
-  @bears(grams) and @takes(size)
+  @takes_weight(grams) and @takes_size(size)
 }
 
 // Whether it takes any size within the bounds. If it does, it takes one whose sides are raised from
 // their lower bounds just as far as the minimums need, so it's enough to try each way to rank them.
-fn Class.might_take(self, measured: Measurement) -> Bool {
+fn Class.takes_some_size(self, measured: Measurement) -> Bool {
   claim if result {
-    any size: Dimensions { measured.allows(size) and @takes(size) }
+    any size: Dimensions { measured.allows(size) and @takes_size(size) }
   }
 
   claim every size: Dimensions {
-    if measured.allows(size) and @takes(size) { result }
+    if measured.allows(size) and @takes_size(size) { result }
   }
 
   middle = @min_middle else 0
@@ -159,7 +176,7 @@ fn Class.takes_raised(
   height: Millimeters,
 ) -> Bool {
   claim if result {
-    any size: Dimensions { measured.allows(size) and @takes(size) }
+    any size: Dimensions { measured.allows(size) and @takes_size(size) }
   }
 
   // If these sides meet the minimums, trying the smallest does for every larger size.
@@ -184,7 +201,7 @@ fn Class.takes_raised(
     has_room_for_smaller(self, size, larger)
   }
 
-  measured.allows(size) and @takes(size)
+  measured.allows(size) and @takes_size(size)
 }
 
 // Returns the row of the cheapest class that suits, and of several, the first.
@@ -220,41 +237,42 @@ fn cheapest_where(classes: [Class], suits: fn(Class) -> Bool) -> Size? {
 // Returns the row of the class that this parcel belongs to.
 fn cheapest(classes: [Class], size: Dimensions, grams: Grams?) -> Size? {
   claim if result is none {
-    every class in classes { not class.carries(size, grams) }
+    every class in classes { not class.takes(size, grams) }
   }
 
   claim if result is some(best) {
-    best < classes.size and classes[best].carries(size, grams) and every row, class in classes {
-      if class.carries(size, grams) { (classes[best].price, best) <= (class.price, row) }
+    best < classes.size and classes[best].takes(size, grams) and every row, class in classes {
+      if class.takes(size, grams) { (classes[best].price, best) <= (class.price, row) }
     }
   }
 
-  cheapest_where(classes, class => class.carries(size, grams))
+  cheapest_where(classes, class => class.takes(size, grams))
 }
 
-// Returns the row of the cheapest class that carries any size within the bounds.
+// Returns the row of the cheapest class that takes any size within the bounds.
 fn cheapest_possible(classes: [Class], measured: Measurement, grams: Grams) -> Size? {
   claim if result is some(best) {
     best < classes.size
-      and any size: Dimensions { measured.allows(size) and classes[best].carries(size, grams) }
+      and any size: Dimensions { measured.allows(size) and classes[best].takes(size, grams) }
   }
 
   claim every size: Dimensions {
     every row, class in classes {
-      if measured.allows(size) and class.carries(size, grams) {
+      if measured.allows(size) and class.takes(size, grams) {
         result is some(best) and (classes[best].price, best) <= (class.price, row)
       }
     }
   }
 
-  cheapest_where(classes, class => class.bears(grams) and class.might_take(measured))
+  cheapest_where(classes, class => class.takes_weight(grams) and class.takes_some_size(measured))
 }
 
 // Each number is a row of the table.
 pub type Verdict =
   | class(Size)
   | between(smallest: Size, other: Size)  // The lower bounds' class, and another within the bounds.
-  | at_least(Size)  // The upper bounds on size are missing, or this class doesn't take them.
+  // The upper bounds on size are missing, or this class doesn't take them.
+  | may_be_too_large(Size)
   | may_be_too_heavy(Size)
   | too_small(Size)
   | may_be_too_small(Size)
@@ -284,15 +302,18 @@ spec fn has_face(size: Dimensions, a: Int, b: Int) -> Bool {
     or (h >= a and (l >= b or w >= b))
 }
 
-// Whether it would carry this parcel without its minimums.
-spec fn Class.would_carry(self, size: Dimensions, grams: Grams) -> Bool {
+// Whether it would take this parcel without its minimums.
+spec fn Class.takes_but_for_minimums(self, size: Dimensions, grams: Grams) -> Bool {
   @has_room_for(size) and grams <= (@weight else grams)
 }
 
-// The reason to give if no class carries the lower bounds.
-fn why_none_carries(classes: [Class], measured: Measurement, grams: Grams) -> Verdict {
+// The reason to give if no class takes the lower bounds.
+fn why_none_takes(classes: [Class], measured: Measurement, grams: Grams) -> Verdict {
   smallest = measured.smallest()
-  row = cheapest_where(classes, class => class.bears(grams) and class.has_room_for(smallest)) else {
+  row = cheapest_where(
+    classes,
+    class => class.takes_weight(grams) and class.has_room_for(smallest),
+  ) else {
     return if classes.any(class => class.has_room_for(smallest)) { :too_heavy } else { :too_large }
   }
 
@@ -307,7 +328,7 @@ pub fn classify(classes: [Class], measured: Measurement, weight: Bounds) -> Verd
   // A class is assigned only when both bounds fall inside it.
   claim if result is :class(row) { has_both_bounds(classes, row, measured, weight) }
 
-  // It's then withheld only for a class that comes before it and carries something within them.
+  // It's then withheld only for a class that comes before it and takes something within them.
   claim every row: Size {
     if has_both_bounds(classes, row, measured, weight) and result != :class(row) {
       result is :between(low, other)
@@ -315,7 +336,7 @@ pub fn classify(classes: [Class], measured: Measurement, weight: Bounds) -> Verd
         and other < classes.size
         and (classes[other].price, other) < (classes[row].price, row)
         and any size: Dimensions {
-          measured.allows(size) and classes[other].carries(size, weight.low)
+          measured.allows(size) and classes[other].takes(size, weight.low)
         }
     }
   }
@@ -335,19 +356,19 @@ pub fn classify(classes: [Class], measured: Measurement, weight: Bounds) -> Verd
   }
 
   // Whatever its true size and weight within the bounds, the parcel fits, and no cheaper class
-  // would carry it, nor an earlier one at the same price.
+  // would take it, nor an earlier one at the same price.
   claim every size: Dimensions, grams: Grams {
     if result is :class(row) and is_allowed(measured, weight, size, grams) {
-      row < classes.size and classes[row].carries(size, grams) and every at, other in classes {
-        if other.carries(size, grams) { (classes[row].price, row) <= (other.price, at) }
+      row < classes.size and classes[row].takes(size, grams) and every at, other in classes {
+        if other.takes(size, grams) { (classes[row].price, row) <= (other.price, at) }
       }
     }
   }
 
-  // A parcel that some class might carry isn't turned away.
+  // A parcel that some class might take isn't turned away.
   claim every size: Dimensions, grams: Grams {
     if result is :too_large | :too_heavy and is_allowed(measured, weight, size, grams) {
-      every class in classes { not class.carries(size, grams) }
+      every class in classes { not class.takes(size, grams) }
     }
   }
 
@@ -356,17 +377,18 @@ pub fn classify(classes: [Class], measured: Measurement, weight: Bounds) -> Verd
     (result is :too_heavy) == any class in classes { class.has_room_for(measured.smallest()) }
   }
 
-  // Minimums are blamed exactly when no class carries the lower bounds, but one would without them.
+  // Minimums are blamed exactly when no class takes the lower bounds, but one would without them.
   claim (result is :too_small(_) | :may_be_too_small(_))
-    == (cheapest(classes, measured.smallest(), weight.low) is none
-      and any class in classes { class.would_carry(measured.smallest(), weight.low) })
+    == (cheapest(classes, measured.smallest(), weight.low) is none and any class in classes {
+      class.takes_but_for_minimums(measured.smallest(), weight.low)
+    })
 
   // The cheapest of those is named, and it's certain exactly if the upper bounds are too small too.
   claim if result is :too_small(row) | :may_be_too_small(row) {
     row < classes.size
-      and classes[row].would_carry(measured.smallest(), weight.low)
+      and classes[row].takes_but_for_minimums(measured.smallest(), weight.low)
       and (every at, other in classes {
-        if other.would_carry(measured.smallest(), weight.low) {
+        if other.takes_but_for_minimums(measured.smallest(), weight.low) {
           (classes[row].price, row) <= (other.price, at)
         }
       })
@@ -376,13 +398,13 @@ pub fn classify(classes: [Class], measured: Measurement, weight: Bounds) -> Verd
 
   // A parcel isn't called too small for a class that might take it.
   claim every size: Dimensions {
-    if result is :too_small(row) and measured.allows(size) { not classes[row].takes(size) }
+    if result is :too_small(row) and measured.allows(size) { not classes[row].takes_size(size) }
   }
 
-  claim if result is :at_least(row) | :may_be_too_heavy(row) {
+  claim if result is :may_be_too_large(row) | :may_be_too_heavy(row) {
     row < classes.size
       and (result is :may_be_too_heavy(_))
-        == (measured.largest() is some(largest) and classes[row].carries(largest, 0))
+        == (measured.largest() is some(largest) and classes[row].takes(largest, 0))
   }
 
   prove every class: Class, small: Dimensions, large: Dimensions {
@@ -392,17 +414,21 @@ pub fn classify(classes: [Class], measured: Measurement, weight: Bounds) -> Verd
   }
 
   low = cheapest(classes, measured.smallest(), weight.low)
-    else return why_none_carries(classes, measured, weight.low)
+    else return why_none_takes(classes, measured, weight.low)
 
-  largest = measured.largest() else return :at_least(low)
+  largest = measured.largest() else return :may_be_too_large(low)
   high = cheapest(classes, largest, weight.high) else {
-    return if classes[low].takes(largest) { :may_be_too_heavy(low) } else { :at_least(low) }
+    return if classes[low].takes_size(largest) {
+      :may_be_too_heavy(low)
+    } else {
+      :may_be_too_large(low)
+    }
   }
 
   if low != high { return :between(low, high) }
 
   // The lower bounds may be too small for a cheaper class, and the upper ones too large or too
-  // heavy for it, though it carries something between them.
+  // heavy for it, though it takes something between them.
   best = cheapest_possible(classes, measured, weight.low)
   if best is some(other) and other != low { :between(low, other) } else { :class(low) }
 }

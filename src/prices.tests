@@ -31,32 +31,33 @@ test "a parcel may stand on any side" {
 test "each column limits its own side, up to and including its number" {
   class = parse("{heading}A,1,400,300,200,850\n").classes[0]
   for (length, width, height) in [(400, 300, 150), (200, 400, 250), (300, 200, 350)] {
-    expect class.takes(Dimensions { length, width, height })
+    expect class.takes_size(Dimensions { length, width, height })
   }
 
   for (length, width, height) in [(401, 9, 9), (9, 301, 301), (201, 201, 201), (400, 300, 151)] {
-    expect not class.takes(Dimensions { length, width, height })
+    expect not class.takes_size(Dimensions { length, width, height })
   }
 }
 
 test "girth is the longest side and twice each of the others, whichever way it stands" {
   class = parse("girth,{heading}1400,A,1,,,,\n").classes[0]
   for (length, width, height) in [(400, 300, 200), (300, 200, 400), (1000, 100, 100)] {
-    expect class.takes(Dimensions { length, width, height })
-    expect not class.takes(Dimensions { length, width, height: height + 1 })
+    expect class.takes_size(Dimensions { length, width, height })
+    expect not class.takes_size(Dimensions { length, width, height: height + 1 })
   }
 }
 
 test "bounds on both sides of a limit give no class" {
   expect classify(sample(), between([300, 200, 100], [301, 200, 100]), any_weight) == :between(2, 0)
-  expect classify(sample(), between([500, 300, 200], [501, 300, 200]), any_weight) == :at_least(0)
+  expect classify(sample(), between([500, 300, 200], [501, 300, 200]), any_weight)
+    == :may_be_too_large(0)
   expect classify(sample(), between([501, 300, 200], [510, 310, 210]), any_weight) == :too_large
 }
 
 test "a missing upper bound gives no class" {
   tiny = between([50, 50, 10], [55, 55, 15])
   open = Measurement { ..tiny, height: Bounds { low: 10, high: none } }
-  expect classify(sample(), open, any_weight) == :at_least(1)
+  expect classify(sample(), open, any_weight) == :may_be_too_large(1)
 }
 
 test "of two classes at one price, the first is given" {
@@ -91,13 +92,13 @@ test "a weight with no upper bound fits just the rows with no weight limit" {
 test "the weight is blamed only if the size would do at 0 g" {
   classes = by_weight("Small,4,600,,,,2000,\n")
   edge = between([595, 90, 90], [605, 99, 99])
-  expect classify(classes, edge, weighing(2000, 2010)) == :at_least(0)
+  expect classify(classes, edge, weighing(2000, 2010)) == :may_be_too_large(0)
   expect classify(classes, edge, weighing(2010, 2020)) == :too_heavy
   expect classify(classes, between([601, 90, 90], [610, 99, 99]), weighing(2010, 2020))
     == :too_large
 
   open = Measurement { ..edge, length: Bounds { low: 100, high: none } }
-  expect classify(classes, open, any_weight) == :at_least(0)
+  expect classify(classes, open, any_weight) == :may_be_too_large(0)
 }
 
 test "the volumetric weight isn't rounded, and makes a parcel too large" {
@@ -111,7 +112,7 @@ test "the volumetric weight isn't rounded, and makes a parcel too large" {
 test "the largest limits don't overflow" {
   most = 1 << 56
   classes = by_weight("A,4,,,,,{most},{most}\n")
-  expect classes[0].takes(Dimensions { length: 10_000_000_000, width: 768, height: 768 })
+  expect classes[0].takes_size(Dimensions { length: 10_000_000_000, width: 768, height: 768 })
 }
 
 fn with_minimums(rows: Str) -> List<Class> {
@@ -121,11 +122,11 @@ fn with_minimums(rows: Str) -> List<Class> {
 test "each minimum holds for its own side, from its number up, whichever way it stands" {
   class = with_minimums("A,1,,,,,,140,90\n")[0]
   for (length, width, height) in [(140, 90, 1), (90, 1, 140), (140, 1, 90)] {
-    expect class.takes(Dimensions { length, width, height })
+    expect class.takes_size(Dimensions { length, width, height })
   }
 
   for (length, width, height) in [(139, 139, 139), (900, 89, 89), (89, 89, 900)] {
-    expect not class.takes(Dimensions { length, width, height })
+    expect not class.takes_size(Dimensions { length, width, height })
   }
 }
 
@@ -217,11 +218,11 @@ fn plain_verdict(classes: [Class], sides: [Bounds], weight: Bounds) -> Verdict {
     return if is_sure { :too_small(row) } else { :may_be_too_small(row) }
   }
 
-  if highs.size < 3 { return :at_least(low) }
+  if highs.size < 3 { return :may_be_too_large(low) }
   heaviest = weight.high else 9  // That's over every limit that random_class gives.
   high = plain_row(classes, highs, heaviest) else {
     is_size_fine = plainly_takes(classes[low], highs, 0, true)
-    return if is_size_fine { :may_be_too_heavy(low) } else { :at_least(low) }
+    return if is_size_fine { :may_be_too_heavy(low) } else { :may_be_too_large(low) }
   }
 
   if high != low { return :between(low, high) }

@@ -48,7 +48,7 @@ fn verdict_text(classes: [Class], verdict: Verdict) -> Text {
     :class(row) => "{class_name(classes[row])}, price {classes[row].price}"
     :between(low, high) =>
       "none: the bounds run from {class_name(classes[low])} to {class_name(classes[high])}"
-    :at_least(low) => "none: it may be too large for {class_name(classes[low])}"
+    :may_be_too_large(low) => "none: it may be too large for {class_name(classes[low])}"
     :may_be_too_heavy(low) => "none: it may be too heavy for {class_name(classes[low])}"
     :too_small(row) => "none: too small for {class_name(classes[row])}"
     :may_be_too_small(row) => "none: it may be too small for {class_name(classes[row])}"
