@@ -75,48 +75,42 @@ fn clear_below(frame: Evidence, neighbor: Beam) -> Ticks {
   clear
 }
 
-// What one beam's shadows are judged by: where it was usable, and where each neighbor was clear.
-type Flanks {
-  usable: Ticks,
-  below: Ticks,
-  above: Ticks,
-  frame: ProofOnly<Evidence>,
-  beam: ProofOnly<Beam>,
-}
-  claim every tick: Int {
-    @usable.has(tick) == @frame.could_read(@beam, tick)
-      and (@below.has(tick) and @above.has(tick)) == is_flanked(@frame, @beam, tick)
+// Returns the suspect ones of a beam's own shadows.
+fn suspects_on(frame: Evidence, beam: Beam, own: [Shadow]) -> List<Shadow> {
+  proved require 0 < beam < beam_count - 1 and every shadow in own { shadow.beam == beam }
+  claim every shadow in own {
+    if is_suspect(frame, shadow) { result.has(shadow) }
   }
 
-fn Flanks.new(frame: Evidence, beam: Beam) -> Flanks {
-  proved require 0 < beam < beam_count - 1
+  claim every shadow in result { own.has(shadow) and is_suspect(frame, shadow) }
 
-  Flanks {
-    usable: frame.usable_ticks(beam),
-    below: clear_below(frame, beam - 1),
-    above: frame.clear_ticks(beam + 1),
-    frame: proof_only(frame),
-    beam: proof_only(beam),
-  }
-}
-
-fn Flanks.make_suspect(self, shadow: Shadow) -> Bool {
-  claim if shadow.beam == @beam and 0 < @beam < 383 { result == is_suspect(@frame, shadow) }
-
-  var is_throughout = true, length = 0
-  for tick in shadow.sure.first..shadow.sure.last + 1 {
-    invariant is_throughout
-      == every done in shadow.sure.first..tick { is_flanked(@frame, @beam, done) }
-    invariant length == ticks_flanked(@frame, @beam, shadow.sure.first, tick)
-
-    if not (@below.has(tick) and @above.has(tick)) {
-      is_throughout = false
-    } else if @usable.has(tick) {
-      length += 1
+  usable = frame.usable_ticks(beam)
+  (below, above) = (clear_below(frame, beam - 1), frame.clear_ticks(beam + 1))
+  var found = List<Shadow>()
+  for at, shadow in own {
+    invariant every done in own[..at] {
+      if is_suspect(frame, done) { found.has(done) }
     }
+
+    invariant every done in found { own.has(done) and is_suspect(frame, done) }
+
+    var is_throughout = true, length = 0
+    for tick in shadow.sure.first..shadow.sure.last + 1 {
+      invariant is_throughout
+        == every done in shadow.sure.first..tick { is_flanked(frame, beam, done) }
+      invariant length == ticks_flanked(frame, beam, shadow.sure.first, tick)
+
+      if not (below.has(tick) and above.has(tick)) {
+        is_throughout = false
+      } else if usable.has(tick) {
+        length += 1
+      }
+    }
+
+    if is_throughout or length > longest_flanked { found.push(shadow) }
   }
 
-  is_throughout or length > longest_flanked
+  found
 }
 
 // Returns the suspect shadows, lowest beam first.
@@ -136,10 +130,7 @@ pub fn suspects(frame: Evidence, shadows: [Shadow]) -> List<Shadow> {
     }
 
     own = shadows.filter(shadow => shadow.beam == beam)
-    if own.is_empty() { continue }
-
-    flanks = Flanks(frame, beam)
-    found += own.filter(shadow => flanks.make_suspect(shadow))
+    if not own.is_empty() { found += suspects_on(frame, beam, own) }
   }
 
   found
