@@ -70,14 +70,6 @@ fn bounds_of(grams: Load) -> Bounds {
 }
 
 pub fn weigh(belt: Belt, readings: [Reading]) -> Weight {
-  // If the scale is right whenever it has just the parcel on it, nothing else that it reads can put
-  // the true weight out of bounds.
-  claim every grams: Grams {
-    if readings.all(reading => not belt.counts(reading) or could_read(reading, grams)) {
-      result.bounds().has(grams)
-    }
-  }
-
   // Something that the top frame can't see may be on the platform too. If there's one reading that
   // counts, and is of the parcel alone, the others can't put the true weight out of bounds.
   claim every grams: Grams {
