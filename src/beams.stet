@@ -28,13 +28,6 @@ pub fn Beams.set(edit self, beam: Beam, is_member: Bool) {
 
 // Removes and returns the lowest beam.
 pub fn Beams.pop(edit self) -> Beam? {
-  claim if result is some(lowest) { (old self).has(lowest) }
-  claim every beam: Beam {
-    if (old self).has(beam) { result is some(lowest) and lowest <= beam }
-  }
-
-  claim every beam: Beam { @has(beam) == ((old self).has(beam) and result != beam) }
-
   for index, edit word in @words {
     if word != 0 {
       bit = word.trailing_zeros()
@@ -106,6 +99,26 @@ spec fn Beams.has_whole(self, run: Run) -> Bool {
     and (run.last == 383 or not @has(run.last + 1))
 }
 
+// Returns the first beam from `start` on that's a member, or the first that isn't. Returns
+// `beam_count` if there's none.
+fn Beams.first_from(self, start: Int, is_member: Bool) -> Int {
+  proved require 0 <= start <= beam_count
+  claim start <= result <= beam_count and (result == beam_count or @has(result) == is_member)
+  claim every beam: Beam {
+    if start <= beam < result { @has(beam) != is_member }
+  }
+
+  var from = start
+  while from < beam_count {
+    word = if is_member { @words[from / 64] } else { ~@words[from / 64] }
+    rest = word >> (from % 64)
+    if rest != 0 { return from + rest.trailing_zeros() }
+    from += 64 - from % 64
+  }
+
+  beam_count
+}
+
 pub fn Beams.runs(self) -> List<Run> {
   claim every run in result { @has_whole(run) }
   claim every beam: Beam {
@@ -114,30 +127,15 @@ pub fn Beams.runs(self) -> List<Run> {
     }
   }
 
-  var runs = List<Run>(), left = copy self
-  loop {
-    invariant every beam: Beam {
-      @has(beam) == (left.has(beam) or any run in runs { run.first <= beam <= run.last })
-    }
+  var runs = List<Run>(), first = @first_from(0, true)
+  while first < beam_count {
+    invariant 0 <= first <= beam_count
+    invariant first == beam_count or (@has(first) and (first == 0 or not @has(first - 1)))
+    invariant every run in runs { @has_whole(run) }
 
-    // Only the last run can still grow.
-    invariant every at, run in runs {
-      run.first <= run.last
-        and (every beam: Beam {
-          if left.has(beam) { run.last < beam }
-        })
-        and (run.first == 0 or not @has(run.first - 1))
-        and (run.last == 383
-          or not @has(run.last + 1)
-          or (at == runs.size - 1 and left.has(run.last + 1)))
-    }
-
-    beam = left.pop() else break
-    if edit runs.last() is some(run) and run.last + 1 == beam {
-      run.last = beam
-    } else {
-      runs.push(Run { first: beam, last: beam })
-    }
+    end = @first_from(first, false)
+    runs.push(Run { first, last: end - 1 })
+    first = @first_from(end, true)
   }
 
   runs
