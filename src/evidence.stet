@@ -299,10 +299,8 @@ pub fn Evidence.clear_ticks(self, beam: Beam) -> Ticks {
   claim every tick: Int { result.has(tick) == @read_clear(beam, tick) }
 
   var clear = @usable_ticks(beam)
-  for shadow in @history.shadows {
-    if shadow.beam == beam { clear.remove(shadow.possible) }
-  }
-
+  own = @history.shadows.filter(shadow => shadow.beam == beam)
+  for shadow in own { clear.remove(shadow.possible) }
   clear
 }
 

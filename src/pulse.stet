@@ -55,8 +55,9 @@ fn Odometer.update(edit self, count: u16) {
   @count = count
 }
 
-// Pulses a beam, and leaves the odometer at the tick in which the emitter was on.
-pub fn fire(frame: Frame, beam: Beam, edit odometer: Odometer) -> Reading {
+// Pulses a beam, and leaves the odometer at the tick in which the emitter was on. The scan
+// spends most of its time here, and is about 2% slower if this isn't inline.
+pub inline fn fire(frame: Frame, beam: Beam, edit odometer: Odometer) -> Reading {
   claim odometer.ticks >= old odometer.ticks
 
   // The odometer goes on by just what the encoder did, however many pulses there are meanwhile.
