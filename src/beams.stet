@@ -66,13 +66,11 @@ inline fn Beams.smeared(self, step: Int) -> Beams {
   wider
 }
 
-// How far `near` looks. It's the sum of the steps in `spread`. This only tunes the scan: what's too
-// many beams in a row is decided in hiding.stet.
-const reach = 7
-
+// Adds the beams that are up to seven from a member. How far this looks only tunes the scan. What's
+// too many beams in a row is decided in hiding.stet.
 fn Beams.spread(self) -> Beams { @smeared(1).smeared(2).smeared(4) }
 
-// Returns the beams of either set that are within `reach` of a beam of the other.
+// Returns the beams of either set that are within seven of a beam of the other.
 pub fn near(one: Beams, other: Beams) -> Beams {
   (near_one, near_other) = (one.spread(), other.spread())
   var both = Beams {}

@@ -24,10 +24,10 @@ test "a union has the beams of both sets" (one: [Beam], other: [Beam]) {
   expect beams_of(one).union(beams_of(other)) == beams_of(one + other)
 }
 
-test "two beams are near exactly when they're within reach" {
+test "two beams are near exactly when they're at most seven apart" {
   for one in 0..beam_count {
     for other in max(one - 70, 0)..min(one + 70, beam_count) {
-      expected = if (one - other).abs() <= reach { beams_of([one, other]) } else { Beams() }
+      expected = if (one - other).abs() <= 7 { beams_of([one, other]) } else { Beams() }
       expect near(beams_of([one]), beams_of([other])) == expected
     }
   }

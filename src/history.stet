@@ -1,4 +1,5 @@
 // What one frame has seen of the belt, for as long as a parcel's measurement may need it.
+// The top of evidence.stet explains the terms.
 import ./beams { Beams }
 import ./rig { Beam, beam_count, ticks_per_mm }
 import ./track { Doubt, Span, Stretch, longest_gap }
@@ -178,6 +179,7 @@ pub fn History.could_miss_corner(self, beam: Beam, tip: Span, distance: Int) -> 
   })
 }
 
+// Whether a beam kept track through a doubt, as a shadow does through a glint, somewhere in `span`.
 pub fn History.has_doubt(self, beam: Beam, span: Span) -> Bool {
   @doubts[beam].any(doubt => doubt.kept_track and doubt.span.overlaps(span))
 }

@@ -1,6 +1,6 @@
 // Decides whether the shadows on a stretch of belt can be trusted to be one parcel's.
 //
-// This only looks at the record, and asks for no pulse of its own, so it can't move any bounds.
+// This only looks at the evidence, and asks for no pulse of its own, so it can't move any bounds.
 import ./beams { Beams }
 import ./empty_belt { could_be_a_break, is_a_break }
 import ./evidence { Evidence }

@@ -2,6 +2,8 @@
 //
 // A dead beam reads just as a blocked one does, so darkness alone shows nothing. It only counts as
 // a shadow once the beam has been seen to work both before and after it.
+//
+// The top of evidence.stet explains the terms, and what each means for believing a beam.
 import ./pulse { Reading }
 import ./rig { ticks_per_mm }
 
@@ -55,7 +57,8 @@ pub fn Track.new(power_on: Int) -> Track {
   Track { state: :out, cleared_at: start, usable_at: start }
 }
 
-// Whether the beam has read neither unsure nor, at a later tick, dark since it last read clear.
+// Whether the beam last read clear in the tick of its last usable reading, and hasn't read unsure
+// since.
 pub fn Track.is_still_clear(self) -> Bool { @usable_at == @cleared_at and @trouble != :unsure }
 
 // Returns the doubt that this reading will end once it's recorded, if it ends one.
