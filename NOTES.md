@@ -39,9 +39,9 @@ None.
 - A briefly dim beam counts as a dazzled one in README.md's limit on sun in a gap, and a run of seven or more dead beams doesn't add to the 15 there. If every beam is blind for a parcel, belt is empty only where no 15 in a row failed to read clear.
 
 **Weighing**
-- Whether a parcel fits on the scale goes by the belt that it takes up, so a long one may fit if it's turned. The doubt about where a shadow or blind belt ends is about 8 mm, plus the belt that went unread there, which is 20 mm at most.
+- Whether a parcel fits on the scale goes by the belt that it takes up, so a long one may fit if it's turned. Where a shadow or blind belt ends is uncertain by about 8 mm, plus the belt that went unread there, which is 20 mm at most.
 - A reason for no weight applies if it leaves no reading that the reasons before it had left. So a parcel that was alone for a moment, on a dead scale, gets `the scale read nothing`.
 - The scale is read once in each round of the scan, which can be 17 mm of belt at 2,000 mm/s. If it works for less than that, it may read nothing.
 
 **Scenes**
-- A scene isn't checked for sense. A parcel that's beside the belt goes unseen but still loads the scale, and a part that's 60 mm or more behind the rest is measured as a parcel of its own.
+- A scene isn't checked for sense, so one that's outside README.md's limits is played all the same.

@@ -46,7 +46,17 @@ timeout 50 "$PROGRAM" --prices any.csv loose.scene > out || code=$?
 test "$code" = 1
 test "$(grep -c '^parcel' out)" = 1000
 
-# The example in README.md.
+# The first example in README.md.
+echo 'box 330x210x120 turn=27' | "$PROGRAM" --prices "$examples/prices.csv" > out
+diff - out <<'END'
+parcel 1
+  length  329 to 338 mm
+  width   209 to 219 mm
+  height  119 to 125 mm
+  class   Size 80, price 8.50
+END
+
+# The example of weighing in README.md.
 echo 'box 330x210x120 turn=27 weight=1257' | "$PROGRAM" --prices "$examples/carrier.csv" > out
 tail -n 2 out > priced
 diff - priced <<'END'
