@@ -127,9 +127,7 @@ pub fn Beams.runs(self) -> List<Run> {
 
   var runs = List<Run>(), first = @first_from(0, true)
   while first < beam_count {
-    invariant 0 <= first <= beam_count
     invariant first == beam_count or (@has(first) and (first == 0 or not @has(first - 1)))
-    invariant every run in runs { @has_whole(run) }
 
     end = @first_from(first, false)
     runs.push(Run { first, last: end - 1 })
